@@ -1,0 +1,49 @@
+// What dice are, and what it means for them to make a total.
+
+pub const min_dice = 2
+pub const max_dice = 3
+pub const min_sides = 2
+pub const max_sides = 12
+
+// No cup's chart goes past 24, so no dice that match one need a higher face.
+pub const max_face = 24
+
+pub type Face = Int where 1 <= it <= max_face
+pub type Die = List<Face>
+pub type Dice = List<Die>
+
+// The number of ways to pick one face of each die so that they add up to `total`. Every claim about
+// a chart rests on this definition, and the page never runs it.
+pub spec fn ways(dice: [Die], total: Int) -> Int {
+  claim if total < 0 { result == 0 }
+
+  die = dice.last() else return Int(total == 0)
+  die.sum(face => ways(dice[..dice.size - 1], total - face))
+}
+
+pub spec fn roll_alike(a: [Die], b: [Die]) -> Bool {
+  every total: Int { ways(a, total) == ways(b, total) }
+}
+
+// For two dice and for three, `ways` is what a person would count by hand.
+pub proof fn ways_counts_combinations(a: Die, b: Die, c: Die, total: Int) {
+  claim ways([a, b], total) == b.sum(y => a.count(x => x + y == total))
+  claim ways([a, b, c], total) == c.sum(z => b.sum(y => a.count(x => x + y + z == total)))
+}
+
+// The number of sides that each die has.
+pub fn shape(dice: [Die]) -> List<Int> { dice.map(die => die.size) }
+
+pub fn combinations(dice: [Die]) -> Int {
+  var product = 1
+  for die in dice { product *= die.size }
+  product
+}
+
+// Sets that differ only in the order of their dice or faces come out equal.
+pub fn in_order(dice: [Die]) -> Dice {
+  dice.map(die => die.sorted()).sorted_by(die => (die.size, die[..]))
+}
+
+expect combinations([[1, 1], [1, 2, 5], [1, 3]]) == 12
+expect in_order([[3, 1, 2], [4, 1], [2, 1]]) == [[1, 2], [1, 4], [1, 2, 3]]

@@ -1,0 +1,106 @@
+// One game: the questions that were asked about a cup, the guesses, and what they uncovered.
+import ./chart { Chart }
+import ./cup { Clues, Cup }
+import ./dice { Dice, Die, roll_alike, ways }
+
+pub const question_price = 1
+pub const miss_price = 2
+
+pub type Verdict = won | missed(total: Int)
+
+// The hidden dice and their chart are private, so the page can only learn of them through `bar`
+// and `revealed`.
+pub type Game {
+  hidden: Dice,
+  chart: Chart,
+  pub readonly clues: Clues,
+  pub readonly asked: List<Int> = [],
+  // The totals at which the guesses that were paid for went wrong.
+  pub readonly misses: List<Int> = [],
+  pub readonly winner: Dice? = none,
+}
+  claim every total: Int { @chart.at(total) == ways(@hidden, total) }
+  // Nobody ever wins with dice that roll differently.
+  claim if @winner is some(carved) { roll_alike(carved, @hidden) }
+
+pub fn Game.new(hiding: Cup) -> Game {
+  claim result.hidden == hiding.dice
+  claim every total: Int { not result.is_uncovered(total) }
+
+  Game { hidden: hiding.dice, chart: Chart.of(hiding.dice), clues: hiding.clues() }
+}
+
+pub fn Game.is_won(self) -> Bool { @winner is not none }
+
+pub fn Game.coins_spent(self) -> Int { @asked.size * question_price + @misses.size * miss_price }
+
+// A guess that first went wrong at some total was right at every lower one, so the player knows
+// those bars too.
+pub fn Game.is_uncovered(self, total: Int) -> Bool {
+  @is_won() or @asked.has(total) or @misses.any(miss => total <= miss)
+}
+
+// The height of a bar, or none while it's covered.
+pub fn Game.bar(self, total: Int) -> Int? {
+  claim (result is not none) == @is_uncovered(total)
+  claim if result is some(count) { count == ways(@hidden, total) }
+
+  if @is_uncovered(total) { @chart.at(total) } else { none }
+}
+
+pub fn Game.revealed(self) -> Dice? {
+  claim if @is_won() { result == @hidden } else { result is none }
+
+  if @is_won() { @hidden } else { none }
+}
+
+pub fn Game.ask(edit self, total: Int) {
+  spec is_news = (old @clues).allows(total) and not old @is_uncovered(total)
+
+  // It uncovers that bar and no other.
+  claim every other: Int {
+    @is_uncovered(other) == (old @is_uncovered(other) or (is_news and other == total))
+  }
+
+  claim @asked.size == old @asked.size + Int(is_news)
+  claim identical(self, Game { ..old self, asked: @asked })
+
+  if @clues.allows(total) and not @is_uncovered(total) { @asked.push(total) }
+}
+
+pub fn Game.guess(edit self, carved: [Die]) -> Verdict {
+  claim (result == :won) == roll_alike(carved, @hidden)
+  claim @is_won() == (old @is_won() or result == :won)
+  claim if result is :missed(total) {
+    ways(carved, total) != ways(@hidden, total) and every lower: Int {
+      lower >= total or ways(carved, lower) == ways(@hidden, lower)
+    }
+  }
+
+  // A miss uncovers the bars up to that total, and gives away nothing above it.
+  claim if result is :missed(total) {
+    every other: Int {
+      not @clues.allows(other)
+        or @is_uncovered(other) == (old @is_uncovered(other) or other <= total)
+    }
+  }
+
+  claim @hidden == old @hidden and @asked == old @asked
+
+  total = @chart.first_difference(Chart.of(carved)) else {
+    if not @is_won() { @winner = carved }
+    return :won
+  }
+
+  // A miss that teaches nothing, such as the same guess made twice, is free.
+  if @has_cover_up_to(total) { @misses.push(total) }
+  :missed(total)
+}
+
+fn Game.has_cover_up_to(self, last: Int) -> Bool {
+  for total in @clues.lowest()..=min(last, @clues.highest()) {
+    if not @is_uncovered(total) { return true }
+  }
+
+  false
+}

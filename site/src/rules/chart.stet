@@ -48,3 +48,11 @@ pub fn Chart.first_difference(self, other: Chart) -> Int? {
 
   none
 }
+
+pub fn Chart.fits_under(self, other: Chart) -> Bool {
+  for total, count in @bars {
+    if count > other.at(total) { return false }
+  }
+
+  true
+}

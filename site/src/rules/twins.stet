@@ -1,0 +1,51 @@
+// A set's twins have as many dice as it does and the same chart, but other faces.
+import ./chart { Chart }
+import ./cup { Clues, Cup }
+import ./dice {
+  Dice, Die, combinations, in_order, max_face, max_sides, min_sides, roll_alike, shape,
+}
+import ./search
+
+// Those with the same shape as the cup's dice come first, since they're the most surprising.
+pub fn find(hiding: Cup) -> List<Dice> {
+  claim every twin in result { roll_alike(twin, hiding.dice) }
+
+  // The search only proposes. Nothing is called a twin until its whole chart has been compared.
+  target = Chart.of(hiding.dice)
+  var found = List<Dice>()
+  for set in candidates(hiding) {
+    if target.first_difference(Chart.of(set)) is none { found.push(set) }
+  }
+
+  found
+}
+
+fn candidates(hiding: Cup) -> List<Dice> {
+  own = in_order(hiding.dice)
+  target = Chart.of(own)
+  var found = List<Dice>()
+  for sides in shapes(own.size, combinations(own), min_sides).reversed() {
+    search.explore(target, Clues { sides, top: max_face }, (set, so_far) => {
+      if not so_far.fits_under(target) { return false }
+      if shape(set) == sides and not found.has(in_order(set)) { found.push(in_order(set)) }
+      true
+    })
+  }
+
+  found.filter(set => set != own).sorted_by(set => shape(set) != shape(own))
+}
+
+// The ways for `count` dice, each with at least `least` sides, to have this many combinations.
+fn shapes(count: Int, product: Int, least: Int) -> List<List<Int>> {
+  if count == 0 {
+    return if product == 1 { [[]] } else { [] }
+  }
+
+  var found = List<List<Int>>()
+  for sides in least..=max_sides {
+    if product % sides != 0 { continue }
+    for rest in shapes(count - 1, product / sides, sides) { found.push([sides] + rest) }
+  }
+
+  found
+}

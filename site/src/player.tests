@@ -1,0 +1,5 @@
+// What the page tests do and read, in a player's terms.
+import test_tabs { BrowserTab, css }
+
+pub fn speech(tab: BrowserTab) -> Text { tab.texts(css(".speech")).join(" ") }
+pub fn hidden_row(tab: BrowserTab) -> Text { tab.texts(css(".hidden-count")).join(" ") }

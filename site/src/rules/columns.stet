@@ -1,0 +1,35 @@
+// What the chart shows at each total.
+import ./chart { Chart }
+import ./dice { Die, ways }
+import ./game { Game }
+
+pub data Column { key total: Int, hidden: Int?, yours: Int }
+
+pub type Fit = covered | agrees | short | over
+
+pub fn Column.fit(self) -> Fit {
+  hidden = @hidden else return :covered
+  if @yours == hidden { :agrees } else if @yours < hidden { :short } else { :over }
+}
+
+pub fn of(played: Game, carved: [Die]) -> List<Column> {
+  claim result.map(column => column.total) == played.clues.totals()
+  claim every column in result {
+    column.hidden == played.bar(column.total) and column.yours == ways(carved, column.total)
+  }
+
+  yours = Chart.of(carved)
+  played.clues.totals()
+    .map(total => Column { total, hidden: played.bar(total), yours: yours.at(total) })
+}
+
+// The count at the top of the chart. It goes only by what's in sight, or it would give away the
+// tallest bar, and it rises in steps so that the chart seldom jumps.
+pub fn ceiling(shown: [Column]) -> Int {
+  tallest = shown.map(column => max(column.hidden else 0, column.yours)).max() else 0
+  (tallest / 4 + 1) * 4
+}
+
+expect ceiling([Column { total: 2, hidden: none, yours: 3 }]) == 4
+expect ceiling([Column { total: 2, hidden: 4, yours: 3 }]) == 8
+expect ceiling([Column { total: 2, hidden: 1, yours: 9 }]) == 12

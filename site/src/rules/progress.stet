@@ -1,0 +1,28 @@
+// What the player has done with one cup. The game is rebuilt by playing these moves again.
+import ./cup { Cup }
+import ./dice { Dice }
+import ./game { Game }
+
+pub type Move = ask(Int) | guess(Dice)
+
+// What the dice maker had to say to the latest move.
+pub type Reply = greeting | count(total: Int) | miss(total: Int, guessed: Dice) | win
+
+pub fn replay(hiding: Cup, moves: [Move]) -> (Game, Reply) {
+  var played = Game(hiding), reply = Reply.greeting
+  for move in moves {
+    if played.is_won() { break }
+    match move {
+      :ask(total) => {
+        played.ask(total)
+        reply = :count(total)
+      }
+      :guess(carved) => reply = match played.guess(carved) {
+        :won => :win
+        :missed(total) => :miss(total, carved)
+      }
+    }
+  }
+
+  (played, reply)
+}

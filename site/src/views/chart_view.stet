@@ -1,0 +1,79 @@
+// The chart. Each column is a button that asks about its total.
+import widgets/list_keys
+import ../play
+import ../rules/columns { Column }
+import ../words
+
+pub view ChartView() {
+  live ceiling = columns.ceiling(play.chart)
+
+  // The Tab key stops at just this column, and the arrows reach the rest.
+  live current = play.chart.find_where(column => column.total == play.spotlight) else 0
+
+  fn step(event: KeyEvent) {
+    move = list_keys.move_for(event.key, :row) else return
+    next = list_keys.item_after(move, @current, play.chart.size, :stop, _ => true) else return
+    event.prevent_default()
+    Window.focus("total-{play.chart[next].total}")
+  }
+
+  <div class="chart" role="group" aria-label="Ways to make each total" on.keydown={step(event)}>
+    <div class="legend" aria-hidden="true">
+      <span class="axis">"Ways to make it"</span>
+      <span>"Total"</span>
+      <span class="key-hidden">"Hidden"</span>
+    </div>
+    <div class="totals">
+      for i, column in play.chart {
+        <ColumnView column={column} ceiling={@ceiling} is_current={i == @current}/>
+      }
+    </div>
+  </div>
+}
+
+view ColumnView(column: Column, ceiling: Int, is_current: Bool) {
+  <button
+    type="button"
+    id="total-{column.total}"
+    class="plain column {column.fit().name}"
+    class.spotlit={play.spotlight == column.total}
+    tabindex={if is_current { 0 } else { -1 }}
+    aria-label={describe(column)}
+    on.click={play.ask(column.total)}
+    on.focus={play.point_at(column.total)}
+    on.pointerenter={play.point_at(column.total)}
+  >
+    <Bar column={column} ceiling={ceiling}/>
+    <span class="total">"{column.total}"</span>
+    <span class="hidden-count">
+      if column.hidden is some(count) { "{count}" } else { "?" }
+    </span>
+  </button>
+}
+
+fn describe(column: Column) -> Text {
+  count = column.hidden else return "Ask about {column.total}"
+  "Total {column.total}: the hidden dice have {words.ways(count)}"
+}
+
+// A bar is a stack with a block for each combination. Heights are percentages of the column.
+view Bar(column: Column, ceiling: Int) {
+  live unit = 100.0 / F64(ceiling)
+
+  <svg aria-hidden="true">
+    for level in 1..=(column.hidden else 0) {
+      <rect
+        class="block"
+        x="20%"
+        width="60%"
+        rx="3"
+        y="{100.0 - @unit * F64(level)}%"
+        height="{@unit}%"
+      />
+    }
+    <g class="shutter">
+      <rect width="100%" height="100%" rx="5"/>
+      <text x="50%" y="26">"?"</text>
+    </g>
+  </svg>
+}

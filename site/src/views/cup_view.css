@@ -1,0 +1,28 @@
+.cup-side { display: grid; gap: 0.4rem; align-content: space-between; text-align: center; }
+hgroup { display: grid; gap: 0; }
+h2 { font-size: 1.7rem; line-height: 1.15; outline: none; }
+
+.scene { width: 100%; max-width: 270px; margin-inline: auto; overflow: visible; }
+.shadow { fill: #0006; filter: blur(5px); }
+.band { fill: #2a1006; opacity: 0.75; }
+.stitches { fill: none; stroke: #f0cf96; stroke-width: 1.5; stroke-dasharray: 5 4; opacity: 0.8; }
+.emblem { fill: #0002; stroke: var(--brass); stroke-width: 2; }
+.cup text { fill: var(--brass); font: 700 32px var(--font-heading); text-anchor: middle; }
+
+.rattle { transform-origin: 140px 170px; animation: rattle 0.45s; }
+
+@keyframes rattle {
+  20% { rotate: -4deg; }
+  45% { rotate: 3deg; }
+  70% { rotate: -1.5deg; }
+}
+
+.clues { margin: 0; padding: 0; list-style: none; font-size: 0.9rem; line-height: 1.45; }
+.clues li { margin: 0; }
+
+@media (max-width: 860px) {
+  .cup-side { grid-template-columns: minmax(110px, 30%) 1fr; gap: 0.3rem 0.8rem; text-align: start; }
+  .scene { grid-row: 1 / 4; align-self: center; }
+  h2 { font-size: 1.4rem; }
+  .clues { font-size: 0.8rem; }
+}

@@ -1,0 +1,50 @@
+// The cup on the table, and what's known about it.
+import ../play
+import ../words
+
+pub view CupView() {
+  <section class="cup-side" aria-label="The cup">
+    <hgroup>
+      <p class="eyebrow">{play.id.caption()}</p>
+      <h2 id="cup-title" tabindex="-1">{play.puzzle.title}</h2>
+    </hgroup>
+    <svg class="scene" viewBox="0 0 280 190" aria-hidden="true">
+      <ellipse class="shadow" cx="146" cy="168" rx="92" ry="17"/>
+      <LeatherCup/>
+    </svg>
+    <ul class="clues">
+      <li>{words.shape(play.game.clues)}</li>
+      <li>"Every die has a 1"</li>
+      <li>"No face is above {play.game.clues.top}"</li>
+    </ul>
+  </section>
+}
+
+view LeatherCup() {
+  <linearGradient id="leather">
+    <stop offset="0" stop-color="#54220f"/>
+    <stop offset="0.3" stop-color="#b0602f"/>
+    <stop offset="0.65" stop-color="#813a19"/>
+    <stop offset="1" stop-color="#3a1608"/>
+  </linearGradient>
+  <g class="cup">
+    // A new key plays the rattle again, each time that the player pays for something.
+    <g class="rattle" key={play.game.coins_spent()}>
+      <path fill="url(#leather)" d="M88 24 L64 160 A76 18 0 0 0 216 160 L192 24 Z"/>
+      <ellipse cx="140" cy="24" rx="52" ry="12" fill="#b9703d"/>
+      <ellipse cx="140" cy="24" rx="44" ry="8.5" fill="#6d3015"/>
+      <path class="band" d="M66 143 A74 18 0 0 0 214 143 L218 161 A78 19 0 0 1 62 161 Z"/>
+      <path class="stitches" d="M86 39 A55 13 0 0 0 194 39 M66 153 A75 18 0 0 0 215 153"/>
+      <rect
+        class="emblem"
+        x="119"
+        y="80"
+        width="42"
+        height="42"
+        rx="8"
+        transform="rotate(45 140 101)"
+      />
+      <text x="140" y="112">"?"</text>
+    </g>
+  </g>
+}

@@ -1,0 +1,36 @@
+// The sentences that the page builds from the game.
+import ./rules/chart { Chart }
+import ./rules/cup { Clues }
+import ./rules/game { Game }
+import ./rules/progress { Reply }
+
+pub fn ways(count: Int) -> Text { count.with_noun("way", "ways") }
+
+pub fn shape(clues: Clues) -> Text {
+  match clues.sides {
+    [a, b] if a == b => "Two dice, with {a} faces each"
+    [a, b] => "Two dice, with {a} and {b} faces"
+    [a, b, c] if a == b and b == c => "Three dice, with {a} faces each"
+    [a, b, c] => "Three dice, with {a}, {b} and {c} faces"
+    else => panic("a cup has two dice or three")
+  }
+}
+
+pub fn speech(reply: Reply, played: Game, greeting: Str) -> Text {
+  match reply {
+    :greeting => greeting
+    :count(total) => match known_count(played, total) {
+      0 => "There's no way at all for my dice to make {total}."
+      count => "My dice make {total} in exactly {ways(count)}."
+    }
+    :miss(total, guessed) => {
+      mine = ways(known_count(played, total))
+      yours = Chart.of(guessed).at(total)
+      "No. Our charts first disagree at {total}, where my dice have {mine} and your guess had {yours}."
+    }
+    :win => "Every bar matches."
+  }
+}
+
+// A total that a reply names has been uncovered, unless it's off the chart and can't be made.
+fn known_count(played: Game, total: Int) -> Int { played.bar(total) else 0 }

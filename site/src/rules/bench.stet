@@ -1,0 +1,92 @@
+// The player's trial dice. They needn't have the shape of the hidden ones, since a twin may not.
+import json { Json }
+import ./dice { Dice, Face, max_dice, max_sides, min_dice, min_sides }
+
+// A face that's none is blank.
+pub type TrialDie = List<Face?>
+
+pub data Spot { die: Int, side: Int }
+
+pub type Bench { pub readonly dice: List<TrialDie> }
+  claim min_dice <= @dice.size <= max_dice
+  claim every die in @dice { min_sides <= die.size <= max_sides }
+
+pub Bench is Json
+
+// Each die begins with the 1 that the clues promise.
+pub fn Bench.new(sides: [Int]) -> Bench {
+  require min_dice <= sides.size <= max_dice
+  require every count in sides { min_sides <= count <= max_sides }
+
+  Bench { dice: sides.map(count => new_die(count)) }
+}
+
+fn new_die(sides: Int) -> TrialDie {
+  var die: TrialDie = [1]
+  die.grow_by(sides - 1, none)
+  die
+}
+
+pub type Edit =
+  | carve(Spot, Face?)
+  | add_side(die: Int)
+  | remove_side(die: Int)
+  | add_die
+  | remove_die
+  | replace(Bench)
+
+pub fn Bench.allows(self, change: Edit) -> Bool {
+  match change {
+    :carve(spot, _) => @has(spot)
+    :add_side(die) => 0 <= die < @dice.size and @dice[die].size < max_sides
+    :remove_side(die) => 0 <= die < @dice.size and @dice[die].size > min_sides
+    :add_die => @dice.size < max_dice
+    :remove_die => @dice.size > min_dice
+    :replace(other) => other != self
+  }
+}
+
+pub fn Bench.apply(edit self, change: Edit) {
+  if not @allows(change) { return }
+  match change {
+    :carve(spot, face) => @dice[spot.die][spot.side] = face
+    :add_side(die) => @dice[die].push(none)
+    :remove_side(die) => drop_side(edit @dice[die])
+    :add_die => @dice.push(new_die(min_sides))
+    :remove_die => _ = @dice.pop()
+    :replace(other) => self = other
+  }
+}
+
+// A blank face goes before any that has been carved.
+fn drop_side(edit die: TrialDie) {
+  _ = die.remove(die.find_last_where(face => face is none) else (die.size - 1))
+}
+
+pub fn Bench.has(self, spot: Spot) -> Bool {
+  0 <= spot.die < @dice.size and 0 <= spot.side < @dice[spot.die].size
+}
+
+pub fn Bench.at(self, spot: Spot) -> Face? { @dice[spot.die][spot.side] }
+
+// In reading order.
+pub fn Bench.spots(self) -> List<Spot> {
+  var found = List<Spot>()
+  for die, faces in @dice {
+    for side in 0..faces.size { found.push(Spot { die, side }) }
+  }
+
+  found
+}
+
+pub fn Bench.blanks(self) -> List<Spot> { @spots().filter(spot => @at(spot) is none) }
+
+// After the last blank face, it goes round to the first.
+pub fn Bench.blank_after(self, spot: Spot) -> Spot? {
+  blanks = @blanks()
+  later = blanks.find_where(blank => (blank.die, blank.side) > (spot.die, spot.side))
+  blanks.get(later else 0)
+}
+
+// The dice as far as they go. A blank face is in no combination, so the chart grows with each cut.
+pub fn Bench.carved(self) -> Dice { @dice.map(die => die.filter_map(face => face)) }

@@ -27,6 +27,10 @@ p { margin: 0; }
 button.primary { background: var(--brass); color: var(--ink); font-weight: 700; }
 button.primary:hover:enabled { background: #f7c968; }
 
+.tint-0 { --tint: #f6ecd4; }
+.tint-1 { --tint: #f0b9a4; }
+.tint-2 { --tint: #cbc3f0; }
+
 .note { color: var(--faded); font-size: 0.85rem; }
 
 .eyebrow {

@@ -5,13 +5,14 @@ h1 { margin-inline-end: auto; font-size: 1.45rem; font-style: italic; }
 
 main { display: grid; grid-template-columns: 100%; gap: 1rem; }
 .table { display: grid; grid-template-columns: 280px minmax(0, 1fr); gap: 1rem; }
+.workshop { display: grid; grid-template-columns: minmax(0, 3fr) minmax(0, 2fr); gap: 1rem; }
 .board { display: flex; flex-direction: column; gap: 0.3rem; }
 
 /* There's room for her longest line, so that the chart doesn't move under the pointer. */
 .speech { min-height: 2lh; font: italic 1.2rem / 1.25 var(--font-heading); }
 
 @media (max-width: 860px) {
-  .table { grid-template-columns: 100%; }
+  .table, .workshop { grid-template-columns: 100%; }
 }
 
 @media (max-width: 600px) {

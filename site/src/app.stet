@@ -1,4 +1,5 @@
 import ./play
+import ./views/bench_view { BenchView }
 import ./views/chart_view { ChartView }
 import ./views/cup_view { CupView }
 import ./words
@@ -20,6 +21,9 @@ view Page() {
           </div>
           <ChartView/>
         </section>
+      </div>
+      <div class="workshop">
+        <BenchView/>
       </div>
     </main>
   </div>

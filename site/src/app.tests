@@ -1,5 +1,5 @@
 import test_tabs { css, open_tab }
-import ./player { hidden_row, speech }
+import ./player { carve, hidden_row, speech, your_row }
 
 with test_tabs
 
@@ -29,4 +29,54 @@ test "the arrow keys move along the chart without asking" {
   tab.focus("Ask about 2")
   for key in ["left", "right", "right", "enter"] { tab.press(key) }
   expect hidden_row(tab) == "? ? 1 ? ? ? ?"
+}
+
+test "the player's chart grows with each cut, on top of the hidden one" {
+  tab = open_tab("/")
+  expect your_row(tab) == "1 0 0 0 0 0 0"
+  carve(tab, [2, 2])
+  expect your_row(tab) == "1 2 1 0 0 0 0"
+  expect tab.attribute(css("#total-3 .outline"), "height") == "50%"
+  expect tab.attribute(css("#total-4 .outline"), "y") == "75%"
+  expect tab.count(css("#face-0-1 circle")) == 2
+
+  for total in [3, 4, 5] { tab.click("Ask about {total}") }
+  expect ["over", "agrees", "short"].map(fit => tab.texts(css(".{fit} .total")).join(" "))
+    == ["3", "4", "5"]
+}
+
+test "a face can be carved again or erased, and Undo takes back even Clear" {
+  tab = open_tab("/")
+  expect tab.is_disabled("Undo") and tab.is_disabled("Clear")
+  carve(tab, [2, 3, 4])
+  tab.click("Die 1, face 2: 2")
+  carve(tab, [4])
+  expect your_row(tab) == "1 0 1 2 0 1 1"
+  tab.click("Erase this face")
+  expect your_row(tab) == "1 0 1 1 0 0 0"
+  tab.click("Clear")
+  expect your_row(tab) == "1 0 0 0 0 0 0"
+  for _ in 0..2 { tab.click("Undo") }
+  expect your_row(tab) == "1 0 1 2 0 1 1"
+}
+
+test "dice can be carved from the keyboard" {
+  tab = open_tab("/")
+  tab.click("Die 1, face 2: blank")
+  for key in ["9", "0", "ctrl+5", "2", "left", "left", "left", "up"] { tab.press(key) }
+  expect tab.is_focused("Die 1, face 2: 10")
+  expect tab.texts(css("#face-0-1 text")) == ["10"]
+  expect tab.is_visible("Die 2, face 2: 2")
+  for key in ["backspace", "left", "down"] { tab.press(key) }
+  expect tab.is_visible("Die 1, face 2: blank") and tab.is_focused("Die 1, face 1: 1")
+}
+
+test "carving goes on after the picked face is taken away" {
+  tab = open_tab("/")
+  expect tab.is_disabled("Take a face off die 1")
+  tab.click("Add a die")
+  tab.click("Die 3, face 2: blank")
+  tab.click("Remove a die")
+  carve(tab, [3])
+  expect tab.is_visible("Die 1, face 2: 3")
 }

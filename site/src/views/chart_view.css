@@ -1,5 +1,6 @@
 .chart {
-  --rows: minmax(180px, 1fr) 1.9rem 1.35rem 1.35rem;
+  --mark: var(--yours);
+  --rows: minmax(200px, 1fr) 1.9rem 1.35rem 1.35rem;
   display: flex;
   flex: 1;
   gap: 0.5rem;
@@ -28,9 +29,13 @@
 
 .total { font-size: 0.95rem; font-weight: 700; }
 .hidden-count, .key-hidden { color: var(--brass); font-weight: 700; }
+.your-count, .key-yours { color: var(--mark); font-weight: 700; }
+.agrees { --mark: var(--agrees); }
+.over { --mark: var(--overflows); }
 .covered .hidden-count { color: var(--faded); font-weight: 400; }
 
 .block { fill: var(--brass); stroke: var(--slate); stroke-width: 1.5; transition: y 0.25s, height 0.25s; }
+.outline { fill: var(--mark); fill-opacity: 0.16; stroke: var(--mark); stroke-width: 2.5; transition: y 0.25s, height 0.25s; }
 
 .shutter { translate: 0 -101%; transition: translate 0.55s cubic-bezier(0.5, 0, 0.3, 1); }
 .shutter rect { fill: #4d3220; transition: fill 0.15s; }

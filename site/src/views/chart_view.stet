@@ -22,6 +22,7 @@ pub view ChartView() {
       <span class="axis">"Ways to make it"</span>
       <span>"Total"</span>
       <span class="key-hidden">"Hidden"</span>
+      <span class="key-yours">"Yours"</span>
     </div>
     <div class="totals">
       for i, column in play.chart {
@@ -39,6 +40,7 @@ view ColumnView(column: Column, ceiling: Int, is_current: Bool) {
     class.spotlit={play.spotlight == column.total}
     tabindex={if is_current { 0 } else { -1 }}
     aria-label={describe(column)}
+    aria-description="Yours have {words.ways(column.yours)}"
     on.click={play.ask(column.total)}
     on.focus={play.point_at(column.total)}
     on.pointerenter={play.point_at(column.total)}
@@ -48,6 +50,7 @@ view ColumnView(column: Column, ceiling: Int, is_current: Bool) {
     <span class="hidden-count">
       if column.hidden is some(count) { "{count}" } else { "?" }
     </span>
+    <span class="your-count">"{column.yours}"</span>
   </button>
 }
 
@@ -56,7 +59,8 @@ fn describe(column: Column) -> Text {
   "Total {column.total}: the hidden dice have {words.ways(count)}"
 }
 
-// A bar is a stack with a block for each combination. Heights are percentages of the column.
+// The hidden bar is a stack with a block for each combination, and the player's is an outline on
+// top of it. Heights are percentages of the column.
 view Bar(column: Column, ceiling: Int) {
   live unit = 100.0 / F64(ceiling)
 
@@ -75,5 +79,9 @@ view Bar(column: Column, ceiling: Int) {
       <rect width="100%" height="100%" rx="5"/>
       <text x="50%" y="26">"?"</text>
     </g>
+    if column.yours > 0 {
+      height = @unit * F64(column.yours)
+      <rect class="outline" x="10%" width="80%" rx="3" y="{100.0 - height}%" height="{height}%"/>
+    }
   </svg>
 }

@@ -1,0 +1,45 @@
+.bench {
+  display: flex;
+  flex-direction: column;
+  gap: 0.6rem;
+  background:
+    repeating-linear-gradient(178deg, #0000 0 9px, #0000000d 9px 11px, #0000 11px 23px, #ffffff04 23px 27px),
+    linear-gradient(#422a1a, #322013);
+}
+
+header { display: flex; flex-wrap: wrap; align-items: center; }
+h2 { margin-inline-end: auto; font-size: 1.2rem; }
+
+.die { display: flex; align-items: center; justify-content: space-between; gap: 0.5rem; }
+.faces { display: flex; flex-wrap: wrap; gap: 0.45rem; }
+.sides { display: flex; align-items: center; white-space: nowrap; }
+
+.face-button { width: 48px; height: 48px; min-height: 0; padding: 0; border-radius: 11px; outline-offset: 4px; }
+.face-button svg { display: block; width: 100%; height: 100%; }
+.face-button[aria-pressed="true"] { background: none; box-shadow: 0 0 0 3px var(--yours), 0 0 14px var(--yours); }
+
+.punches { display: flex; flex-wrap: wrap; gap: 0.35rem; margin-top: 0.3rem; }
+
+.punch {
+  width: 38px;
+  height: 38px;
+  min-height: 0;
+  padding: 0;
+  border: 0;
+  border-radius: 50%;
+  background: linear-gradient(#dfe4e2, #9aa5a3);
+  box-shadow: 0 2px 0 #0008;
+  color: #182321;
+  font-size: 1rem;
+  font-weight: 700;
+}
+
+.punch.tool { background: #ffffff1c; color: var(--ivory); font-size: 0.85rem; }
+.punch:hover { filter: brightness(1.2); }
+.punch:active { translate: 0 2px; box-shadow: none; }
+
+@media (max-width: 600px) {
+  .face-button { width: 37px; height: 37px; border-radius: 9px; }
+  .faces { gap: 0.3rem; }
+  .sides span { display: none; }
+}

@@ -1,0 +1,137 @@
+// The bench, where the player carves trial dice.
+import icons { Icon }
+import widgets/list_keys
+import ../play
+import ../rules/bench { Edit, Spot }
+import ../rules/dice { Face }
+import ./faces { FaceArt }
+
+pub view BenchView() {
+  <section class="panel bench" aria-label="Your dice">
+    <header>
+      <h2>"Carve your dice"</h2>
+      <Tools/>
+    </header>
+    for die, faces in play.trial.dice key die {
+      <div class="die">
+        <div class="faces">
+          for side, face in faces key side {
+            <FaceButton spot={Spot { die, side }} face={face}/>
+          }
+        </div>
+        <div class="sides">
+          <EditButton change={:remove_side(die)} aria-label="Take a face off die {die + 1}">
+            <Icon name={icons.minus}/>
+          </EditButton>
+          <span class="note">"{faces.size} faces"</span>
+          <EditButton change={:add_side(die)} aria-label="Add a face to die {die + 1}">
+            <Icon name={icons.plus}/>
+          </EditButton>
+        </div>
+      </div>
+    }
+    <Punches/>
+  </section>
+}
+
+view Tools() {
+  live has_room = play.trial.allows(:add_die)
+
+  <EditButton change={if @has_room { :add_die } else { :remove_die }}>
+    if @has_room { "Add a die" } else { "Remove a die" }
+  </EditButton>
+  <EditButton change={:replace(play.blank_bench)}>"Clear"</EditButton>
+  <button
+    type="button"
+    class="ghost small"
+    disabled={not play.can_undo}
+    on.click={play.undo_edit()}
+  >
+    "Undo"
+  </button>
+}
+
+view EditButton(change: Edit, children: view(), ...button) {
+  <button
+    type="button"
+    class="ghost small"
+    disabled={not play.trial.allows(change)}
+    on.click={play.edit_bench(change)}
+    ...
+  >
+    children()
+  </button>
+}
+
+view FaceButton(spot: Spot, face: Face?) {
+  live label = if face is some(number) { "{number}" } else { "blank" }
+
+  <button
+    type="button"
+    id="face-{spot.die}-{spot.side}"
+    class="plain face-button"
+    aria-label="Die {spot.die + 1}, face {spot.side + 1}: {@label}"
+    aria-pressed={spot == play.spot}
+    tabindex={if spot == play.spot { 0 } else { -1 }}
+    on.click={play.pick(spot)}
+    on.keydown={press(event)}
+  >
+    <svg viewBox="0 0 40 40" aria-hidden="true"><FaceArt face={face} die={spot.die}/></svg>
+  </button>
+}
+
+fn press(event: KeyEvent) {
+  if event.ctrl or event.meta or event.alt { return }
+
+  if event.key.to_int() is some(digit) and digit > 0 {
+    play.carve(Face(digit))
+  } else if list_keys.move_for(event.key, :row) is some(move) {
+    spots = play.trial.spots()
+    next = list_keys.item_after(move, spots.find(play.spot), spots.size, :wrap, _ => true)
+    play.pick(spots[next else return])
+  } else {
+    match event.key {
+      "ArrowUp" => play.nudge(1)
+      "ArrowDown" => play.nudge(-1)
+      "Backspace" | "Delete" => play.erase()
+      else => return
+    }
+  }
+
+  event.prevent_default()
+  Window.focus("face-{play.spot.die}-{play.spot.side}")
+}
+
+view Punches() {
+  <div class="punches" role="group" aria-label="Numbers to carve">
+    for number in 1..=play.game.clues.top {
+      <button
+        type="button"
+        class="punch"
+        aria-label="Carve {number}"
+        on.click={play.carve(Face(number))}
+      >
+        "{number}"
+      </button>
+    }
+    <button
+      type="button"
+      class="punch tool"
+      aria-label="Lower this face by 1"
+      on.click={play.nudge(-1)}
+    >
+      "−1"
+    </button>
+    <button
+      type="button"
+      class="punch tool"
+      aria-label="Raise this face by 1"
+      on.click={play.nudge(1)}
+    >
+      "+1"
+    </button>
+    <button type="button" class="punch tool" aria-label="Erase this face" on.click={play.erase()}>
+      <Icon name={icons.eraser}/>
+    </button>
+  </div>
+}

@@ -31,6 +31,7 @@ button.primary:hover:enabled { background: #f7c968; }
 .tint-1 { --tint: #f0b9a4; }
 .tint-2 { --tint: #cbc3f0; }
 
+.stars { color: var(--brass); letter-spacing: 0.08em; }
 .note { color: var(--faded); font-size: 0.85rem; }
 
 .eyebrow {

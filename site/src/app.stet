@@ -12,7 +12,7 @@ view Page() {
     <main key={play.id.code()}>
       <div class="table">
         <CupView/>
-        <section class="panel board" aria-label="The chart">
+        <section id="board" class="panel board" aria-label="The chart">
           <div class="maker">
             <p class="eyebrow">"The dice maker"</p>
             <p class="speech" role="status">

@@ -1,5 +1,5 @@
 import test_tabs { css, open_tab }
-import ./player { carve, hidden_row, speech, your_row }
+import ./player { carve, hidden_row, speech, tally, your_row }
 
 with test_tabs
 
@@ -79,4 +79,45 @@ test "carving goes on after the picked face is taken away" {
   tab.click("Remove a die")
   carve(tab, [3])
   expect tab.is_visible("Die 1, face 2: 3")
+}
+
+test "a wrong guess reveals the lowest disagreement, and is paid for once" {
+  tab = open_tab("/")
+  tab.double_click("Ask about 7")
+  expect tally(tab) == "1 coin spent · par is 5"
+  carve(tab, [2, 3, 4])
+  tab.double_click("Guess these dice")
+  expect speech(tab)
+    == "No. Our charts first disagree at 6, where my dice have 0 ways and your guess had 1."
+  expect tab.texts(css(".missed .total")) == ["6"]
+  expect hidden_row(tab) == "1 1 1 2 0 1 ?"
+  expect tally(tab) == "3 coins spent · par is 5"
+  expect tab.count(css(".coin")) == 5 and tab.count(css(".coin.spent")) == 3
+
+  // Her answer is about the guess, and not about what has been carved since.
+  carve(tab, [1])
+  expect speech(tab).ends_with("your guess had 1.")
+}
+
+test "the advice follows the bench, and blank faces can't be guessed" {
+  tab = open_tab("/")
+  expect tab.is_visible("3 faces are still blank.") and tab.is_disabled("Guess these dice")
+  tab.click("Ask about 3")
+  expect tab.is_visible("Your dice need more ways to make 3.")
+  carve(tab, [2, 4, 2])
+  expect tab.is_visible("Your dice make 3 in too many ways.")
+  carve(tab, [4])
+  expect tab.is_visible("Nothing that you've uncovered rules these dice out.")
+  for _ in 0..3 { tab.click("Raise this face by 1") }
+  expect tab.is_visible("Your dice can make a total that's off the chart.")
+}
+
+test "a guess can first go wrong beyond the end of the chart" {
+  tab = open_tab("/")
+  carve(tab, [3, 2, 4])
+  tab.click("Add a face to die 1")
+  tab.press_in("Die 1, face 3: blank", "9")
+  tab.click("Guess these dice")
+  expect speech(tab)
+    == "No. Our charts first disagree at 10, where my dice have 0 ways and your guess had 1."
 }

@@ -4,6 +4,7 @@ import ./rules/bench { Bench, Edit, Spot }
 import ./rules/columns
 import ./rules/cup_id { CupId }
 import ./rules/dice { Face }
+import ./rules/par
 import ./rules/progress { Move }
 
 pub var id = CupId.shelved(1)
@@ -16,12 +17,14 @@ var picked: Spot? = none
 pub var spotlight: Int? = none
 
 pub live puzzle = @id.puzzle()
+pub live par_coins = par.of(@puzzle.cup)
 live replayed = progress.replay(@puzzle.cup, @moves)
 pub live game = @replayed.0
 pub live reply = @replayed.1
 pub live blank_bench = Bench(@game.clues.sides)
 pub live trial = @edited else @blank_bench
 pub live chart = columns.of(@game, @trial.carved())
+pub live can_guess = @trial.blanks().is_empty()
 pub live can_undo = @history.can_undo()
 
 // The face that the next cut goes on. The one that was picked may since have been taken off.
@@ -37,6 +40,8 @@ pub fn ask(total: Int) {
   point_at(total)
   @moves.push(:ask(total))
 }
+
+pub fn guess() { @moves.push(:guess(@trial.carved())) }
 
 pub fn pick(face: Spot) { @picked = face }
 

@@ -1,10 +1,15 @@
 // The sentences that the page builds from the game.
+import ./rules/bench { Bench }
 import ./rules/chart { Chart }
+import ./rules/columns { Column }
 import ./rules/cup { Clues }
+import ./rules/dice { combinations }
 import ./rules/game { Game }
 import ./rules/progress { Reply }
 
 pub fn ways(count: Int) -> Text { count.with_noun("way", "ways") }
+
+pub fn coins(count: Int) -> Text { count.with_noun("coin", "coins") }
 
 pub fn shape(clues: Clues) -> Text {
   match clues.sides {
@@ -34,3 +39,25 @@ pub fn speech(reply: Reply, played: Game, greeting: Str) -> Text {
 
 // A total that a reply names has been uncovered, unless it's off the chart and can't be made.
 fn known_count(played: Game, total: Int) -> Int { played.bar(total) else 0 }
+
+// How the trial dice compare with the chart. This is given only what the player can see.
+pub fn advice(trial: Bench, shown: [Column]) -> Text {
+  if shown.first_where(column => column.fit() == :over) is some(column) {
+    return "Your dice make {column.total} in too many ways."
+  }
+
+  if shown.first_where(column => column.fit() == :short) is some(column) {
+    return "Your dice need more ways to make {column.total}."
+  }
+
+  if combinations(trial.carved()) > shown.sum(column => column.yours) {
+    return "Your dice can make a total that's off the chart."
+  }
+
+  blanks = trial.blanks().size
+  if blanks > 0 {
+    return "{blanks.with_noun("face is", "faces are")} still blank."
+  }
+
+  "Nothing that you've uncovered rules these dice out."
+}

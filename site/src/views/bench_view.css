@@ -10,6 +10,9 @@
 header { display: flex; flex-wrap: wrap; align-items: center; }
 h2 { margin-inline-end: auto; font-size: 1.2rem; }
 
+footer { display: flex; align-items: center; justify-content: space-between; gap: 0.6rem; margin-top: auto; padding-top: 0.6rem; border-top: 1px solid #ffffff1c; }
+footer button { flex: none; min-height: 2.6rem; }
+
 .die { display: flex; align-items: center; justify-content: space-between; gap: 0.5rem; }
 .faces { display: flex; flex-wrap: wrap; gap: 0.45rem; }
 .sides { display: flex; align-items: center; white-space: nowrap; }
@@ -40,6 +43,7 @@ h2 { margin-inline-end: auto; font-size: 1.2rem; }
 
 @media (max-width: 600px) {
   .face-button { width: 37px; height: 37px; border-radius: 9px; }
+  footer { flex-direction: column; align-items: stretch; }
   .faces { gap: 0.3rem; }
   .sides span { display: none; }
 }

@@ -4,6 +4,8 @@ import widgets/list_keys
 import ../play
 import ../rules/bench { Edit, Spot }
 import ../rules/dice { Face }
+import ../rules/game { miss_price }
+import ../words
 import ./faces { FaceArt }
 
 pub view BenchView() {
@@ -31,7 +33,28 @@ pub view BenchView() {
       </div>
     }
     <Punches/>
+    <footer>
+      <div>
+        <p class="advice" aria-live="polite">{words.advice(play.trial, play.chart)}</p>
+        <p class="note">
+          if play.can_guess {
+            "A wrong guess costs {words.coins(miss_price)}."
+          } else {
+            "Pick a face, then a number. Carve them all to make a guess."
+          }
+        </p>
+      </div>
+      <button type="button" class="primary" disabled={not play.can_guess} on.click={guess()}>
+        "Guess these dice"
+      </button>
+    </footer>
   </section>
+}
+
+// On a small screen, the dice maker's answer would be out of sight.
+fn guess() {
+  play.guess()
+  Window.scroll_into_view("board")
 }
 
 view Tools() {

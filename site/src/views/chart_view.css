@@ -25,6 +25,7 @@
 }
 
 .column.spotlit { background: #ffffff12; }
+.column.missed { background: #ff918326; box-shadow: 0 0 0 2px var(--overflows); }
 .column svg { width: 100%; height: 0; min-height: 100%; border-radius: 5px; background: #ffffff08; }
 
 .total { font-size: 0.95rem; font-weight: 700; }

@@ -38,6 +38,7 @@ view ColumnView(column: Column, ceiling: Int, is_current: Bool) {
     id="total-{column.total}"
     class="plain column {column.fit().name}"
     class.spotlit={play.spotlight == column.total}
+    class.missed={play.reply is :miss(total, _) and total == column.total}
     tabindex={if is_current { 0 } else { -1 }}
     aria-label={describe(column)}
     aria-description="Yours have {words.ways(column.yours)}"

@@ -20,9 +20,20 @@ h2 { font-size: 1.7rem; line-height: 1.15; outline: none; }
 .clues { margin: 0; padding: 0; list-style: none; font-size: 0.9rem; line-height: 1.45; }
 .clues li { margin: 0; }
 
+.coins { display: flex; flex-wrap: wrap; justify-content: center; gap: 3px; margin-block: 0.2rem; }
+.coin { width: 15px; height: 15px; border-radius: 50%; background: #0004; box-shadow: inset 0 0 0 1px #ffffff38; }
+.coin.spent { background: var(--brass); box-shadow: inset 0 0 0 2px #0004; animation: drop 0.3s; }
+.coin.over-par { background: #d4794a; }
+.tally { font-size: 0.9rem; font-weight: 600; }
+
+@keyframes drop {
+  from { translate: 0 -12px; opacity: 0; }
+}
+
 @media (max-width: 860px) {
   .cup-side { grid-template-columns: minmax(110px, 30%) 1fr; gap: 0.3rem 0.8rem; text-align: start; }
   .scene { grid-row: 1 / 4; align-self: center; }
+  .coins { justify-content: start; }
   h2 { font-size: 1.4rem; }
   .clues { font-size: 0.8rem; }
 }

@@ -1,5 +1,6 @@
 // The cup on the table, and what's known about it.
 import ../play
+import ../rules/game { question_price }
 import ../words
 
 pub view CupView() {
@@ -17,7 +18,23 @@ pub view CupView() {
       <li>"Every die has a 1"</li>
       <li>"No face is above {play.game.clues.top}"</li>
     </ul>
+    <Purse spent={play.game.coins_spent()} par={play.par_coins}/>
   </section>
+}
+
+// There's a slot for each coin up to par.
+view Purse(spent: Int, par: Int) {
+  <div class="purse">
+    <div class="coins" aria-hidden="true">
+      for coin in 0..max(spent, par) {
+        <span class="coin" class.spent={coin < spent} class.over-par={coin >= par}></span>
+      }
+    </div>
+    <p class="tally">"{words.coins(spent)} spent · par is {par}"</p>
+    if not play.game.is_won() {
+      <p class="note">"A question costs {words.coins(question_price)}."</p>
+    }
+  </div>
 }
 
 view LeatherCup() {

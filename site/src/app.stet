@@ -2,6 +2,7 @@ import ./play
 import ./views/bench_view { BenchView }
 import ./views/chart_view { ChartView }
 import ./views/cup_view { CupView }
+import ./views/ending { Ending }
 import ./words
 
 view Page() {
@@ -23,7 +24,7 @@ view Page() {
         </section>
       </div>
       <div class="workshop">
-        <BenchView/>
+        if play.game.is_won() { <Ending/> } else { <BenchView/> }
       </div>
     </main>
   </div>

@@ -1,5 +1,5 @@
 import test_tabs { css, open_tab }
-import ./player { carve, hidden_row, speech, tally, your_row }
+import ./player { carve, hidden_row, sets, speech, tally, your_row }
 
 with test_tabs
 
@@ -120,4 +120,27 @@ test "a guess can first go wrong beyond the end of the chart" {
   tab.click("Guess these dice")
   expect speech(tab)
     == "No. Our charts first disagree at 10, where my dice have 0 ways and your guess had 1."
+}
+
+test "the right dice, in any order, lift the cup and uncover the whole chart" {
+  tab = open_tab("/")
+  carve(tab, [3, 4, 2])
+  expect tab.count(css(".found")) == 0
+  tab.click("Guess these dice")
+  expect tab.is_focused(css("h2", text: "You found the very dice!"))
+  expect speech(tab) == "Every bar matches, and so does every face. Well carved."
+  expect hidden_row(tab) == "1 1 1 2 0 1 0" and your_row(tab) == hidden_row(tab)
+  expect tab.count(css(".found")) == 5 and tab.count(css(".found circle")) == 11
+  expect sets(tab) == ["Under the cup: 1 3 / 1 2 4"]
+  expect tab.is_visible("The search found no twins for this set.")
+  expect tab.texts(css(".ending .stars")) == ["★★★"]
+}
+
+test "going over par costs a star" {
+  tab = open_tab("/")
+  for total in 2..=7 { tab.click("Ask about {total}") }
+  carve(tab, [3, 2, 4])
+  tab.click("Guess these dice")
+  expect tab.texts(css(".ending .stars")) == ["★★☆"]
+  expect tab.count(css(".coin.over-par")) == 1
 }

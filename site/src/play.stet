@@ -4,6 +4,7 @@ import ./rules/bench { Bench, Edit, Spot }
 import ./rules/columns
 import ./rules/cup_id { CupId }
 import ./rules/dice { Face }
+import ./rules/family
 import ./rules/par
 import ./rules/progress { Move }
 
@@ -16,6 +17,9 @@ var picked: Spot? = none
 // The total that was last pointed at.
 pub var spotlight: Int? = none
 
+// Which of the ending's sets is laid on the chart.
+pub var examined = 0
+
 pub live puzzle = @id.puzzle()
 pub live par_coins = par.of(@puzzle.cup)
 live replayed = progress.replay(@puzzle.cup, @moves)
@@ -23,7 +27,11 @@ pub live game = @replayed.0
 pub live reply = @replayed.1
 pub live blank_bench = Bench(@game.clues.sides)
 pub live trial = @edited else @blank_bench
-pub live chart = columns.of(@game, @trial.carved())
+pub live relatives = if @game.winner is some(winner) { family.of(@puzzle.cup, winner) } else { [] }
+
+// The dice whose chart lies on top of the hidden one.
+pub live overlaid = @relatives.get(@examined)?.dice else @trial.carved()
+pub live chart = columns.of(@game, @overlaid)
 pub live can_guess = @trial.blanks().is_empty()
 pub live can_undo = @history.can_undo()
 
@@ -41,7 +49,12 @@ pub fn ask(total: Int) {
   @moves.push(:ask(total))
 }
 
-pub fn guess() { @moves.push(:guess(@trial.carved())) }
+pub fn guess() {
+  @moves.push(:guess(@trial.carved()))
+  @examined = @relatives.find_where(member => member.role == :yours) else 0
+}
+
+pub fn examine(relative: Int) { @examined = relative }
 
 pub fn pick(face: Spot) { @picked = face }
 

@@ -9,3 +9,14 @@ pub fn your_row(tab: BrowserTab) -> Text { tab.texts(css(".your-count")).join(" 
 pub fn carve(tab: BrowserTab, faces: [Int]) {
   for face in faces { tab.click("Carve {face}") }
 }
+
+// The ending's cards, as in "Twin: 1 2 / 1 3 5".
+pub fn sets(tab: BrowserTab) -> List<Text> {
+  labels = tab.texts(css(".set .eyebrow"))
+  List.filled_by(labels.size, i => {
+    rows = ".set:nth-child({i + 1}) .die-row"
+    faces =
+      List.filled_by(tab.count(css(rows)), die => tab.name_of(css("{rows}:nth-child({die + 2})")))
+    "{labels[i]}: {faces.join(" / ")}"
+  })
+}

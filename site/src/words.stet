@@ -3,7 +3,7 @@ import ./rules/bench { Bench }
 import ./rules/chart { Chart }
 import ./rules/columns { Column }
 import ./rules/cup { Clues }
-import ./rules/dice { combinations }
+import ./rules/dice { combinations, in_order }
 import ./rules/game { Game }
 import ./rules/progress { Reply }
 
@@ -33,7 +33,10 @@ pub fn speech(reply: Reply, played: Game, greeting: Str) -> Text {
       yours = Chart.of(guessed).at(total)
       "No. Our charts first disagree at {total}, where my dice have {mine} and your guess had {yours}."
     }
-    :win => "Every bar matches."
+    :win
+      if played.winner.map(set => in_order(set)) == played.revealed().map(set => in_order(set)) =>
+        "Every bar matches, and so does every face. Well carved."
+    :win => "Those aren't my dice, and yet every bar matches! No total could ever tell them apart, so you win."
   }
 }
 
@@ -60,4 +63,13 @@ pub fn advice(trial: Bench, shown: [Column]) -> Text {
   }
 
   "Nothing that you've uncovered rules these dice out."
+}
+
+// `count` leaves out the twin that the player carved, if they did.
+pub fn twins(count: Int, carved_one: Bool) -> Text {
+  other = if carved_one { "other " } else { "" }
+  if count == 0 { return "The search found no {other}twins for this set." }
+
+  found = count.with_noun("{other}twin", "{other}twins")
+  "The search found {found}, with different faces and the very same chart. Pick a set to lay it on top."
 }

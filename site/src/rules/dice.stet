@@ -40,6 +40,11 @@ pub fn combinations(dice: [Die]) -> Int {
   product
 }
 
+// Whether the faces are 1, 2, 3 and so on.
+pub fn is_ordinary(die: Die) -> Bool {
+  Set.of(die).size == die.size and die.all(face => face <= die.size)
+}
+
 // Sets that differ only in the order of their dice or faces come out equal.
 pub fn in_order(dice: [Die]) -> Dice {
   dice.map(die => die.sorted()).sorted_by(die => (die.size, die[..]))
@@ -47,3 +52,4 @@ pub fn in_order(dice: [Die]) -> Dice {
 
 expect combinations([[1, 1], [1, 2, 5], [1, 3]]) == 12
 expect in_order([[3, 1, 2], [4, 1], [2, 1]]) == [[1, 2], [1, 4], [1, 2, 3]]
+expect is_ordinary([2, 1, 3]) and not is_ordinary([1, 3, 3]) and not is_ordinary([1, 2, 4])

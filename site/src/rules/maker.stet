@@ -1,7 +1,7 @@
 // Makes new cups. A seed always gives the same one, so a cup can be shared and a game resumed.
 import random { Rng }
 import ./cup { Cup }
-import ./dice { Die, Face }
+import ./dice { Die, Face, is_ordinary }
 
 pub table Grade | title: Str   | top: Face {
   apprentice    | "Apprentice" | 7
@@ -45,7 +45,4 @@ fn layered_die(edit rng: Rng, sides: Int, top: Int) -> Die {
   (half + half.map(face => Face(face + step))).sorted()
 }
 
-fn is_interesting(die: Die) -> Bool {
-  is_ordinary = die == List.filled_by(die.size, i => Face(i + 1))
-  Set.of(die).size >= 3 and not is_ordinary
-}
+fn is_interesting(die: Die) -> Bool { Set.of(die).size >= 3 and not is_ordinary(die) }

@@ -54,6 +54,7 @@ pub view BenchView() {
 // On a small screen, the dice maker's answer would be out of sight.
 fn guess() {
   play.guess()
+  if play.game.is_won() { Window.focus("ending-title") }
   Window.scroll_into_view("board")
 }
 

@@ -22,7 +22,9 @@ pub view ChartView() {
       <span class="axis">"Ways to make it"</span>
       <span>"Total"</span>
       <span class="key-hidden">"Hidden"</span>
-      <span class="key-yours">"Yours"</span>
+      <span class="key-yours">
+        if play.game.is_won() { "Picked" } else { "Yours" }
+      </span>
     </div>
     <div class="totals">
       for i, column in play.chart {
@@ -41,7 +43,7 @@ view ColumnView(column: Column, ceiling: Int, is_current: Bool) {
     class.missed={play.reply is :miss(total, _) and total == column.total}
     tabindex={if is_current { 0 } else { -1 }}
     aria-label={describe(column)}
-    aria-description="Yours have {words.ways(column.yours)}"
+    aria-description="The dice on top have {words.ways(column.yours)}"
     on.click={play.ask(column.total)}
     on.focus={play.point_at(column.total)}
     on.pointerenter={play.point_at(column.total)}

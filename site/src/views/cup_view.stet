@@ -1,7 +1,9 @@
 // The cup on the table, and what's known about it.
 import ../play
+import ../rules/dice { Dice }
 import ../rules/game { question_price }
 import ../words
+import ./faces { FaceArt }
 
 pub view CupView() {
   <section class="cup-side" aria-label="The cup">
@@ -9,8 +11,9 @@ pub view CupView() {
       <p class="eyebrow">{play.id.caption()}</p>
       <h2 id="cup-title" tabindex="-1">{play.puzzle.title}</h2>
     </hgroup>
-    <svg class="scene" viewBox="0 0 280 190" aria-hidden="true">
+    <svg class="scene" class.lifted={play.game.is_won()} viewBox="0 0 280 190" aria-hidden="true">
       <ellipse class="shadow" cx="146" cy="168" rx="92" ry="17"/>
+      if play.game.revealed() is some(hidden) { <Spread hidden={hidden}/> }
       <LeatherCup/>
     </svg>
     <ul class="clues">
@@ -35,6 +38,24 @@ view Purse(spent: Int, par: Int) {
       <p class="note">"A question costs {words.coins(question_price)}."</p>
     }
   </div>
+}
+
+// The hidden dice, with a row of faces for each, lying a little askew where the cup stood.
+view Spread(hidden: Dice) {
+  for die, faces in hidden key die {
+    for side, face in faces key side {
+      x = 140 - faces.size * 18 + side * 36
+      y = 186 - (hidden.size - die) * 36
+      tilt = (side * 7 + die * 5) % 13 - 6
+      <g
+        class="found"
+        transform="translate({x} {y}) scale(0.83) rotate({tilt} 20 20)"
+        style.animation-delay="{300 + side * 90}ms"
+      >
+        <FaceArt face={face} die={die}/>
+      </g>
+    }
+  }
 }
 
 view LeatherCup() {

@@ -1,5 +1,5 @@
 // The faces of dice.
-import ../rules/dice { Face }
+import ../rules/dice { Die, Face }
 
 // Pips sit on a grid of three by three, numbered in reading order. Higher faces get a numeral.
 const pips: List<List<Int>> = [
@@ -31,4 +31,12 @@ pub view FaceArt(face: Face?, die: Int) {
       }
     }
   </g>
+}
+
+pub view DieRow(faces: Die, die: Int) {
+  <span class="die-row" role="img" aria-label={faces.map(face => "{face}").join(" ")}>
+    for side, face in faces key side {
+      <svg viewBox="0 0 40 40" aria-hidden="true"><FaceArt face={face} die={die}/></svg>
+    }
+  </span>
 }

@@ -1,0 +1,25 @@
+.ending { display: flex; flex-direction: column; gap: 0.6rem; outline: none; animation: rise 0.6s; }
+
+@keyframes rise {
+  from { translate: 0 14px; opacity: 0; }
+}
+
+header { display: flex; flex-wrap: wrap; align-items: center; gap: 0.3rem 0.8rem; font-size: 1.4rem; }
+h2 { font-size: 1.5rem; outline: none; }
+
+.sets { display: flex; flex-wrap: wrap; gap: 0.6rem; }
+
+.set {
+  display: grid;
+  flex: 1 1 auto;
+  gap: 4px;
+  place-content: start;
+  width: auto;
+  min-width: 30%;
+  padding: 0.55rem 0.7rem 0.7rem;
+  border-radius: 10px;
+  background: #ffffff0c;
+}
+
+.set:hover { background: #ffffff18; }
+.set[aria-pressed="true"] { box-shadow: inset 0 0 0 2px var(--agrees); }

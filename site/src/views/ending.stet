@@ -1,0 +1,63 @@
+// What takes the bench's place once the cup is lifted.
+import ../play
+import ../rules/dice
+import ../rules/family { Member, Role }
+import ../rules/par
+import ../words
+import ./faces { DieRow }
+import ./stars { Stars }
+
+const sets_shown_at_first = 6
+
+table label(role: Role) -> Str {
+  :hidden => "Under the cup"
+  :yours  => "Your twin"
+  :twin   => "Twin"
+}
+
+pub view Ending() {
+  var shows_all = false
+  live shown = if @shows_all {
+    play.relatives.size
+  } else {
+    min(play.relatives.size, sets_shown_at_first)
+  }
+
+  live found_twin = play.relatives.any(member => member.role == :yours)
+
+  <section class="panel ending" aria-label="The ending" tabindex="-1">
+    <header>
+      <h2 id="ending-title" tabindex="-1">
+        if @found_twin { "You carved a twin!" } else { "You found the very dice!" }
+      </h2>
+      <Stars count={par.stars(play.game.coins_spent(), play.par_coins)}/>
+    </header>
+    <p class="twin-count">
+      {words.twins(play.relatives.count(member => member.role == :twin), @found_twin)}
+    </p>
+    <div class="sets">
+      for i in 0..@shown {
+        <SetCard
+          member={play.relatives[i]}
+          aria-pressed={i == play.examined}
+          on.click={play.examine(i)}
+        />
+      }
+    </div>
+    if @shown < play.relatives.size {
+      <button type="button" class="ghost" on.click={@shows_all = true}>
+        "Show {play.relatives.size - @shown} more"
+      </button>
+    }
+  </section>
+}
+
+view SetCard(member: Member, ...button) {
+  <button type="button" class="plain set" ...>
+    <span class="eyebrow">
+      {label(member.role)}
+      if member.dice.all(die => dice.is_ordinary(die)) { " · ordinary dice!" }
+    </span>
+    for i, die in member.dice key i { <DieRow faces={die} die={i}/> }
+  </button>
+}

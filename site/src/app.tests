@@ -144,3 +144,49 @@ test "going over par costs a star" {
   expect tab.texts(css(".ending .stars")) == ["★★☆"]
   expect tab.count(css(".coin.over-par")) == 1
 }
+
+test "ordinary dice win against Sicherman's, and the ending shows the whole family" {
+  tab = open_tab("/?cup=4")
+  carve(tab, [2, 3, 4, 2, 3, 4])
+  tab.click("Guess these dice")
+  expect tab.is_visible("You carved a twin!") and speech(tab).starts_with("Those aren't my dice")
+  expect sets(tab) == [
+    "Under the cup: 1 2 2 3 / 1 3 3 5",
+    "Your twin · ordinary dice!: 1 2 3 4 / 1 2 3 4",
+    "Twin: 1 2 / 1 2 3 3 4 4 5 6",
+    "Twin: 1 3 / 1 2 2 3 3 4 4 5",
+  ]
+  expect tab.has_text(css(".twin-count"), "found 2 other twins,")
+  expect tab.texts(css(".set[aria-pressed=true] .eyebrow")) == ["Your twin · ordinary dice!"]
+  tab.click(css(".set:nth-child(4)"))
+  expect hidden_row(tab) == "1 2 3 4 3 2 1 0 0 0 0" and your_row(tab) == hidden_row(tab)
+}
+
+test "dice of another shape win too" {
+  tab = open_tab("/?cup=4")
+  for _ in 0..2 { tab.click("Take a face off die 1") }
+  for _ in 0..4 { tab.click("Add a face to die 2") }
+  carve(tab, [3, 2, 2, 3, 3, 4, 4, 5])
+  tab.click("Guess these dice")
+  expect sets(tab)[1] == "Your twin: 1 3 / 1 2 2 3 3 4 4 5"
+}
+
+test "two dice can win against three, with no 1 and a face above the clue's limit" {
+  tab = open_tab("/?cup=7")
+  tab.click("Remove a die")
+  for _ in 0..4 { tab.click("Add a face to die 1") }
+  tab.click("Die 1, face 1: 1")
+  for face in [2, 4, 6, 5, 7, 9, 2, 2] { tab.press("{face}") }
+  tab.click("Guess these dice")
+  expect sets(tab) == ["Under the cup: 1 4 / 1 2 2 / 1 3 5", "Your twin: 1 2 2 / 2 4 5 6 7 9"]
+  expect tab.is_visible("The search found no other twins for this set.")
+}
+
+test "a long list of twins is folded at first" {
+  tab = open_tab("/?cup=9")
+  carve(tab, [2, 5, 6, 3, 3, 5, 5, 7])
+  tab.click("Guess these dice")
+  expect tab.has_text(css(".twin-count"), "found 10 twins,") and sets(tab).size == 6
+  tab.click("Show 5 more")
+  expect Set.of(sets(tab)).size == 11
+}

@@ -1,4 +1,5 @@
 // The state of the table, and everything that the player can do to it.
+import router
 import extra/undo
 import ./rules/bench { Bench, Edit, Spot }
 import ./rules/columns
@@ -6,32 +7,31 @@ import ./rules/cup_id { CupId }
 import ./rules/dice { Face }
 import ./rules/family
 import ./rules/par
-import ./rules/progress { Move }
+import ./rules/progress
+import ./saved
 
-pub var id = CupId.shelved(1)
-var moves: List<Move> = []
-var edited: Bench? = none
+// The cup to show if the address names none. It's fixed as the page opens, so that play in another
+// tab can't swap it.
+var home = saved.last_played() else CupId.shelved(1)
+
 var history = undo.History<Bench>.new()
 var picked: Spot? = none
+var picked_relative: Int? = none
 
 // The total that was last pointed at.
 pub var spotlight: Int? = none
 
-// Which of the ending's sets is laid on the chart.
-pub var examined = 0
-
+pub live id = CupId.parse(router.query("cup") else "") else @home
 pub live puzzle = @id.puzzle()
 pub live par_coins = par.of(@puzzle.cup)
-live replayed = progress.replay(@puzzle.cup, @moves)
+
+live so_far = saved.progress_of(@id)
+live replayed = progress.replay(@puzzle.cup, @so_far.moves)
 pub live game = @replayed.0
 pub live reply = @replayed.1
-pub live blank_bench = Bench(@game.clues.sides)
-pub live trial = @edited else @blank_bench
-pub live relatives = if @game.winner is some(winner) { family.of(@puzzle.cup, winner) } else { [] }
 
-// The dice whose chart lies on top of the hidden one.
-pub live overlaid = @relatives.get(@examined)?.dice else @trial.carved()
-pub live chart = columns.of(@game, @overlaid)
+pub live blank_bench = Bench(@game.clues.sides)
+pub live trial = @so_far.bench else @blank_bench
 pub live can_guess = @trial.blanks().is_empty()
 pub live can_undo = @history.can_undo()
 
@@ -42,33 +42,54 @@ pub live spot = if @picked is some(picked) and @trial.has(picked) {
   @trial.blanks().first() else Spot { die: 0, side: 0 }
 }
 
+// The ending's sets, and which of them is laid on the chart.
+pub live relatives = if @game.winner is some(winner) { family.of(@puzzle.cup, winner) } else { [] }
+pub live examined = @picked_relative else @relatives.find_where(it => it.role == :yours) else 0
+
+// The dice whose chart lies on top of the hidden one.
+pub live overlaid = @relatives.get(@examined)?.dice else @trial.carved()
+pub live chart = columns.of(@game, @overlaid)
+
+task tidy_table {
+  restart on @id
+
+  @picked = none
+  @picked_relative = none
+  @spotlight = none
+}
+
+// Undo must never bring back another cup's dice, or wipe out what another tab has carved.
+task forget_history {
+  restart on @id, saved.outside_changes
+
+  @history.clear()
+}
+
 pub fn point_at(total: Int) { @spotlight = total }
+pub fn pick(face: Spot) { @picked = face }
+pub fn examine(relative: Int) { @picked_relative = relative }
 
 pub fn ask(total: Int) {
   point_at(total)
-  @moves.push(:ask(total))
+  saved.change(@id, it => it.record(:ask(total)))
 }
 
 pub fn guess() {
-  @moves.push(:guess(@trial.carved()))
-  @examined = @relatives.find_where(member => member.role == :yours) else 0
+  carved = @trial.carved()
+  saved.change(@id, it => it.record(:guess(carved)))
 }
-
-pub fn examine(relative: Int) { @examined = relative }
-
-pub fn pick(face: Spot) { @picked = face }
 
 pub fn edit_bench(change: Edit) {
   var after = @trial
   @history.change(edit after, it => it.apply(change))
-  @edited = after
+  saved.change(@id, it => it.bench = after)
   if change is not :carve(_, _) { @picked = none }
 }
 
 pub fn undo_edit() {
   var before = @trial
   @history.undo(edit before)
-  @edited = before
+  saved.change(@id, it => it.bench = before)
   @picked = none
 }
 

@@ -1,9 +1,20 @@
 // What the player has done with one cup. The game is rebuilt by playing these moves again.
+import json { Json }
+import ./bench { Bench }
 import ./cup { Cup }
 import ./dice { Dice }
 import ./game { Game }
 
 pub type Move = ask(Int) | guess(Dice)
+pub Move is Json
+
+// The bench is none until something has been carved.
+pub data Progress { moves: List<Move> = [], bench: Bench? = none }
+pub Progress is Json
+
+pub fn Progress.record(edit self, take move: Move) {
+  if @moves.last() != move { @moves.push(move) }
+}
 
 // What the dice maker had to say to the latest move.
 pub type Reply = greeting | count(total: Int) | miss(total: Int, guessed: Dice) | win

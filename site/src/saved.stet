@@ -1,0 +1,26 @@
+// What the browser keeps between visits.
+import json { Json }
+import storage
+import ./rules/cup_id { CupId }
+import ./rules/progress { Progress }
+
+// Cups are named by their codes.
+data Saved { cups: Map<Text, Progress> = Map(), last_played: Text = "" }
+Saved is Json
+
+// Goes up whenever another tab has saved something.
+pub var outside_changes = 0
+
+live slot = storage.slot("dice-under-the-cup", Saved {}, on.outside_change: @outside_changes += 1)
+
+pub fn last_played() -> CupId? { CupId.parse(@slot.value.last_played) }
+
+pub fn progress_of(id: CupId) -> Progress { @slot.value.cups.get(id.code()) else Progress {} }
+
+pub fn change(id: CupId, make_change: fn(edit Progress)) {
+  code = id.code()
+  @slot.change(all => {
+    make_change(edit all.cups.get_or_insert(code, Progress {}))
+    all.last_played = code
+  })
+}

@@ -3,6 +3,7 @@ import ./views/bench_view { BenchView }
 import ./views/chart_view { ChartView }
 import ./views/cup_view { CupView }
 import ./views/ending { Ending }
+import ./views/sums_view { SumsView }
 import ./words
 
 view Page() {
@@ -25,6 +26,7 @@ view Page() {
       </div>
       <div class="workshop">
         if play.game.is_won() { <Ending/> } else { <BenchView/> }
+        <SumsView/>
       </div>
     </main>
   </div>

@@ -1,5 +1,5 @@
 import test_tabs { css, open_tab }
-import ./player { carve, hidden_row, sets, speech, tally, your_row }
+import ./player { carve, hidden_row, sets, speech, sums, tally, your_row }
 
 with test_tabs
 
@@ -159,6 +159,7 @@ test "ordinary dice win against Sicherman's, and the ending shows the whole fami
   expect tab.has_text(css(".twin-count"), "found 2 other twins,")
   expect tab.texts(css(".set[aria-pressed=true] .eyebrow")) == ["Your twin · ordinary dice!"]
   tab.click(css(".set:nth-child(4)"))
+  expect sums(tab) == "2 3 3 4 4 5 5 6 4 5 5 6 6 7 7 8"
   expect hidden_row(tab) == "1 2 3 4 3 2 1 0 0 0 0" and your_row(tab) == hidden_row(tab)
 }
 
@@ -189,4 +190,22 @@ test "a long list of twins is folded at first" {
   expect tab.has_text(css(".twin-count"), "found 10 twins,") and sets(tab).size == 6
   tab.click("Show 5 more")
   expect Set.of(sets(tab)).size == 11
+}
+
+test "the table of sums has each combination, and marks those that make a total" {
+  tab = open_tab("/")
+  carve(tab, [2, 3, 4])
+  expect sums(tab) == "2 4 5 3 5 6"
+  tab.hover("Ask about 5")
+  expect tab.texts(css(".sum.spotlit")) == ["5", "5"]
+  expect tab.is_visible("These dice make 5 in 2 ways.")
+  tab.click("Ask about 6")
+  expect tab.texts(css(".sum.too-many")) == ["6"]
+}
+
+test "three dice have a table of sums for each face of the first" {
+  tab = open_tab("/?cup=7")
+  carve(tab, [5, 2, 2, 3])
+  expect sums(tab) == "3 5 4 6 4 6 7 9 8 10 8 10"
+  expect your_row(tab) == "1 2 1 2 1 2 1 2 0 0 0 0 0"
 }

@@ -3,6 +3,7 @@ import test_tabs { BrowserTab, css }
 
 pub fn speech(tab: BrowserTab) -> Text { tab.texts(css(".speech")).join(" ") }
 pub fn tally(tab: BrowserTab) -> Text { tab.texts(css(".tally")).join(" ") }
+pub fn sums(tab: BrowserTab) -> Text { tab.texts(css(".sum")).join(" ") }
 pub fn hidden_row(tab: BrowserTab) -> Text { tab.texts(css(".hidden-count")).join(" ") }
 pub fn your_row(tab: BrowserTab) -> Text { tab.texts(css(".your-count")).join(" ") }
 

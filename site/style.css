@@ -24,6 +24,8 @@ body { background: none; color: var(--ivory); }
 h1, h2, h3 { margin: 0; font-family: var(--font-heading); letter-spacing: 0; }
 p { margin: 0; }
 
+dialog { background: var(--slate); color: var(--ivory); }
+
 button.primary { background: var(--brass); color: var(--ink); font-weight: 700; }
 button.primary:hover:enabled { background: #f7c968; }
 

@@ -11,6 +11,10 @@ main { display: grid; grid-template-columns: 100%; gap: 1rem; }
 /* There's room for her longest line, so that the chart doesn't move under the pointer. */
 .speech { min-height: 2lh; font: italic 1.2rem / 1.25 var(--font-heading); }
 
+.parlor { width: min(60rem, 100vw - 1rem); max-width: none; }
+.sheet-title { display: flex; align-items: center; justify-content: space-between; }
+.sheet-title h2 { font-size: 1.5rem; }
+
 @media (max-width: 860px) {
   .table, .workshop { grid-template-columns: 100%; }
 }

@@ -1,15 +1,23 @@
+import icons { Icon }
+import widgets/dialog
 import ./play
 import ./views/bench_view { BenchView }
 import ./views/chart_view { ChartView }
 import ./views/cup_view { CupView }
 import ./views/ending { Ending }
+import ./views/shelf_view { ShelfView }
 import ./views/sums_view { SumsView }
 import ./words
 
 view Page() {
+  var shows_shelf = false
+
   <div class="dark page">
     <header>
       <h1>"Dice Under the Cup"</h1>
+      <button type="button" class="ghost" on.click={@shows_shelf = true}>
+        <Icon name={icons.layout_grid}/>"All cups"
+      </button>
     </header>
     <main key={play.id.code()}>
       <div class="table">
@@ -29,5 +37,28 @@ view Page() {
         <SumsView/>
       </div>
     </main>
+    if @shows_shelf {
+      <Sheet title="The dice maker's shelf" on.close={@shows_shelf = false}>
+        <ShelfView
+          on.choose={
+            @shows_shelf = false
+            play.open(value)
+          }
+        />
+      </Sheet>
+    }
+    <dialog.ConfirmDialog/>
   </div>
+}
+
+view Sheet(title: Str, children: view(), on.close) {
+  <dialog.Dialog class="parlor" aria-label={title} on.close={on.close()}>
+    <div class="sheet-title">
+      <h2>{title}</h2>
+      <button type="button" class="ghost icon" aria-label="Close" on.click={on.close()}>
+        <Icon name={icons.x}/>
+      </button>
+    </div>
+    children()
+  </dialog.Dialog>
 }

@@ -6,8 +6,9 @@ import ./rules/columns
 import ./rules/cup_id { CupId }
 import ./rules/dice { Face }
 import ./rules/family
+import ./rules/maker { Grade }
 import ./rules/par
-import ./rules/progress
+import ./rules/progress { Progress }
 import ./saved
 
 // The cup to show if the address names none. It's fixed as the page opens, so that play in another
@@ -50,19 +51,45 @@ pub live examined = @picked_relative else @relatives.find_where(it => it.role ==
 pub live overlaid = @relatives.get(@examined)?.dice else @trial.carved()
 pub live chart = columns.of(@game, @overlaid)
 
-task tidy_table {
+task follow_address {
   restart on @id
 
+  tidy_table()
+}
+
+fn tidy_table() {
+  @history.clear()
   @picked = none
   @picked_relative = none
   @spotlight = none
 }
 
-// Undo must never bring back another cup's dice, or wipe out what another tab has carved.
+// Undo must never wipe out what another tab has carved.
 task forget_history {
-  restart on @id, saved.outside_changes
+  restart on saved.outside_changes
 
   @history.clear()
+}
+
+pub fn fresh_cup(grade: Grade) -> CupId { :fresh(grade, Random.below(1_000_000)) }
+
+pub fn open(cup: CupId) {
+  router.push("?cup={cup.code()}")
+  Window.focus("cup-title")
+}
+
+pub fn open_next() {
+  open(match @id {
+    :shelved(_) => @id.next_on_shelf() else fresh_cup(:master)
+    :daily(_) => fresh_cup(:journeyman)
+    :fresh(grade, _) => fresh_cup(grade)
+  })
+}
+
+pub fn start_over() {
+  saved.change(@id, it => it = Progress {})
+  tidy_table()
+  Window.focus("cup-title")
 }
 
 pub fn point_at(total: Int) { @spotlight = total }

@@ -1,5 +1,6 @@
-import test_tabs { css, open_tab }
-import ./player { carve, hidden_row, speech, tally, your_row }
+import test_tabs { BrowserTab, css, open_tab, wait }
+import ./player { carve, hidden_row, tally, your_row }
+import ./rules/shelf
 
 with test_tabs
 
@@ -46,4 +47,86 @@ test "the game can be played when nothing can be saved" {
   carve(tab, [3, 2, 4])
   tab.click("Guess these dice")
   expect tab.is_visible("You found the very dice!") and tally(tab) == "1 coin spent · par is 5"
+}
+
+fn choose(tab: BrowserTab, title: Str) {
+  tab.click("All cups")
+  tab.click(css(".cup-card strong", text: title))
+}
+
+test "each cup keeps its own game, and the shelf shows how each stands" {
+  tab = open_tab("/")
+  carve(tab, [3, 2, 4])
+  tab.click("Guess these dice")
+  tab.click("Next cup")
+  expect tab.is_focused(css("h2", text: "Seeing Double")) and tab.is_disabled("Undo")
+  expect tally(tab) == "0 coins spent · par is 4"
+  carve(tab, [2])
+  expect tab.is_visible("Die 1, face 2: 2")
+  tab.back()
+  expect tab.is_visible("You found the very dice!")
+  tab.click("All cups")
+  expect tab.texts(css(".cup-card .note"))[..3] == ["d2 + d3 ★★★", "d3 + d3 · begun", "d3 + d4"]
+}
+
+test "playing again asks first, and then covers everything" {
+  tab = open_tab("/")
+  carve(tab, [3, 2, 4])
+  tab.click("Guess these dice")
+  tab.click("Play it again")
+  tab.click("Cancel")
+  expect hidden_row(tab) == "1 1 1 2 0 1 0"
+  tab.click("Play it again")
+  tab.click("Cover the dice")
+  expect hidden_row(tab) == "? ? ? ? ? ? ?" and your_row(tab) == "1 0 0 0 0 0 0"
+  expect tab.is_disabled("Undo")
+}
+
+test "going back while it asks about playing again erases nothing" {
+  tab = open_tab("/?cup=2")
+  tab.click("Ask about 6")
+  choose(tab, "First Shavings")
+  carve(tab, [3, 2, 4])
+  tab.click("Guess these dice")
+  tab.click("Play it again")
+  tab.back()
+  expect not tab.is_visible("Cover the dice") and tally(tab) == "1 coin spent · par is 4"
+}
+
+test "a random cup is new each time, and its address gives a friend the same dice" {
+  tab = open_tab("/")
+  choose(tab, "Apprentice's Cup")
+  earlier = tab.address()
+  choose(tab, "Apprentice's Cup")
+  expect tab.address() != earlier
+
+  friend = open_tab(tab.address(), browser: "phone")
+  for total in 2..=14 {
+    for player in [tab, friend] { player.click("Ask about {total}") }
+  }
+
+  expect hidden_row(friend) == hidden_row(tab)
+}
+
+test "the daily cup changes with the day" {
+  tab = open_tab("/")
+  choose(tab, "The Daily Cup")
+  today = tab.address()
+  choose(tab, "The Daily Cup")
+  expect tab.address() == today
+  wait(24h)
+  choose(tab, "The Daily Cup")
+  expect tab.address() != today
+}
+
+test "the whole shelf can be played through, and leads on to a random cup" {
+  set_time_limit(120s)
+  tab = open_tab("/")
+  for puzzle in shelf.puzzles {
+    for die in puzzle.cup.dice { carve(tab, die[1..].map(face => Int(face))) }
+    tab.click("Guess these dice")
+    tab.click("Next cup")
+  }
+
+  expect tab.address().starts_with("/?cup=master-")
 }

@@ -4,6 +4,7 @@ import ./bench { Bench }
 import ./cup { Cup }
 import ./dice { Dice }
 import ./game { Game }
+import ./par
 
 pub type Move = ask(Int) | guess(Dice)
 pub Move is Json
@@ -36,4 +37,12 @@ pub fn replay(hiding: Cup, moves: [Move]) -> (Game, Reply) {
   }
 
   (played, reply)
+}
+
+pub type Standing = untouched | begun | solved(stars: Int)
+
+pub fn Progress.standing(self, hiding: Cup) -> Standing {
+  if self == Progress {} { return :untouched }
+  (played, _) = replay(hiding, @moves)
+  if played.is_won() { :solved(par.stars(played.coins_spent(), par.of(hiding))) } else { :begun }
 }

@@ -7,6 +7,8 @@
 header { display: flex; flex-wrap: wrap; align-items: center; gap: 0.3rem 0.8rem; font-size: 1.4rem; }
 h2 { font-size: 1.5rem; outline: none; }
 
+.onward { display: flex; gap: 0.4rem; margin-inline-start: auto; font-size: 0.9rem; }
+
 .sets { display: flex; flex-wrap: wrap; gap: 0.6rem; }
 
 .set {

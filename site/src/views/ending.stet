@@ -1,4 +1,5 @@
 // What takes the bench's place once the cup is lifted.
+import widgets/dialog
 import ../play
 import ../rules/dice
 import ../rules/family { Member, Role }
@@ -31,6 +32,10 @@ pub view Ending() {
         if @found_twin { "You carved a twin!" } else { "You found the very dice!" }
       </h2>
       <Stars count={par.stars(play.game.coins_spent(), play.par_coins)}/>
+      <div class="onward">
+        <button type="button" class="ghost" on.click={await offer_replay()}>"Play it again"</button>
+        <button type="button" class="primary" on.click={play.open_next()}>"Next cup"</button>
+      </div>
     </header>
     <p class="twin-count">
       {words.twins(play.relatives.count(member => member.role == :twin), @found_twin)}
@@ -50,6 +55,15 @@ pub view Ending() {
       </button>
     }
   </section>
+}
+
+fn offer_replay() {
+  is_sure = await dialog.confirm(
+    "Play this cup again?",
+    detail: "It will hide the same dice, and your stars for it will be erased.",
+    accept: "Cover the dice",
+  )
+  if is_sure { play.start_over() }
 }
 
 view SetCard(member: Member, ...button) {

@@ -1,0 +1,23 @@
+.cups { display: grid; grid-template-columns: repeat(auto-fill, minmax(215px, 1fr)); gap: 0.5rem; }
+
+.cup-card {
+  display: grid;
+  grid-template-columns: 38px 1fr;
+  gap: 0 0.6rem;
+  align-content: center;
+  justify-items: start;
+  padding: 0.7rem 0.6rem;
+  border-radius: 10px;
+  background: #ffffff0c;
+  text-align: start;
+}
+
+.cup-card:hover { background: #ffffff1c; }
+.cup-card[aria-current] { box-shadow: inset 0 0 0 2px var(--brass); }
+.cup-card :global(svg) { grid-row: 1 / 3; align-self: center; width: 38px; height: 38px; color: var(--brass); stroke-width: 1.25; }
+.note { font-size: 0.78rem; }
+
+path { fill: #8f4520; }
+text { fill: var(--ivory); font-size: 15px; font-weight: 700; text-anchor: middle; }
+.solved path { fill: var(--brass); }
+.solved text { fill: var(--ink); }

@@ -5,16 +5,21 @@ import ./views/bench_view { BenchView }
 import ./views/chart_view { ChartView }
 import ./views/cup_view { CupView }
 import ./views/ending { Ending }
+import ./views/help { Help }
 import ./views/shelf_view { ShelfView }
 import ./views/sums_view { SumsView }
 import ./words
 
 view Page() {
   var shows_shelf = false
+  var shows_help = false
 
   <div class="dark page">
     <header>
       <h1>"Dice Under the Cup"</h1>
+      <button type="button" class="ghost" aria-label="How to play" on.click={@shows_help = true}>
+        <Icon name={icons.book_open}/><span class="wide-only">"How to play"</span>
+      </button>
       <button type="button" class="ghost" on.click={@shows_shelf = true}>
         <Icon name={icons.layout_grid}/>"All cups"
       </button>
@@ -46,6 +51,9 @@ view Page() {
           }
         />
       </Sheet>
+    }
+    if @shows_help {
+      <Sheet title="How to play" on.close={@shows_help = false}><Help/></Sheet>
     }
     <dialog.ConfirmDialog/>
   </div>

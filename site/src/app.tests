@@ -209,3 +209,12 @@ test "three dice have a table of sums for each face of the first" {
   expect sums(tab) == "3 5 4 6 4 6 7 9 8 10 8 10"
   expect your_row(tab) == "1 2 1 2 1 2 1 2 0 0 0 0 0"
 }
+
+test "the help's example shows as many ways as it says" {
+  tab = open_tab("/")
+  tab.click("How to play")
+  expect tab.is_visible("make 5 in three ways:")
+  expect tab.count(css(".way")) == 3 and tab.count(css(".way circle")) == 15
+  tab.press("escape")
+  expect tab.count(css(".way")) == 0
+}

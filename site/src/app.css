@@ -15,7 +15,7 @@ main { display: grid; grid-template-columns: 100%; gap: 1rem; }
 .sheet-title { display: flex; align-items: center; justify-content: space-between; }
 .sheet-title h2 { font-size: 1.5rem; }
 
-@media (max-width: 860px) {
+@media (max-width: 900px) {
   .table, .workshop { grid-template-columns: 100%; }
 }
 

@@ -213,8 +213,18 @@ test "three dice have a table of sums for each face of the first" {
 test "the help's example shows as many ways as it says" {
   tab = open_tab("/")
   tab.click("How to play")
-  expect tab.is_visible("make 5 in three ways:")
-  expect tab.count(css(".way")) == 3 and tab.count(css(".way circle")) == 15
+  expect tab.is_visible("make 7 in three ways:")
+  expect tab.count(css(".way")) == 3 and tab.count(css(".way circle")) == 21
   tab.press("escape")
   expect tab.count(css(".way")) == 0
+}
+
+test "the largest cup and its ending fit a phone" {
+  tab = open_tab("/?cup=12")
+  tab.resize(360, 740)
+  carve(tab, [2, 4, 5, 3, 6, 8, 2, 2, 5, 6, 6])
+  expect not tab.overflows_horizontally(css("html"))
+  tab.click("Guess these dice")
+  tab.click("Show 69 more")
+  expect not tab.overflows_horizontally(css("html"))
 }

@@ -14,7 +14,7 @@ pub const puzzles: List<Puzzle> = [
     "First Shavings",
     [[1, 3], [1, 2, 4]],
     4,
-    "I've hidden two little dice. Pick a total on the chart, and I'll tell you how many ways they can make it. Try 3.",
+    "I've hidden two little dice under this cup. Pick a total below, and I'll tell you how many ways they can make it. Then carve dice whose chart matches mine.",
   ),
   puzzle(
     "Seeing Double",

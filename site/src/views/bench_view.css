@@ -21,7 +21,7 @@ footer button { flex: none; min-height: 2.6rem; }
 .face-button svg { display: block; width: 100%; height: 100%; }
 .face-button[aria-pressed="true"] { background: none; box-shadow: 0 0 0 3px var(--yours), 0 0 14px var(--yours); }
 
-.punches { display: flex; flex-wrap: wrap; gap: 0.35rem; margin-top: 0.3rem; }
+.punches { display: flex; flex-wrap: wrap; gap: 0.35rem; margin-block: 0.3rem; }
 
 .punch {
   width: 38px;

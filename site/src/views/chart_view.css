@@ -14,7 +14,7 @@
 .totals { display: flex; flex: 1; gap: 3px; min-width: 0; padding: 3px; overflow-x: auto; }
 
 .column {
-  flex: 1 0 24px;
+  flex: 1 0 16px;
   grid-template-columns: 100%;
   min-width: 0;
   padding: 0;
@@ -41,11 +41,17 @@
 .shutter { translate: 0 -101%; transition: translate 0.55s cubic-bezier(0.5, 0, 0.3, 1); }
 .shutter rect { fill: #4d3220; transition: fill 0.15s; }
 .column:nth-child(even) .shutter rect { fill: #553824; }
+.inlay { stroke: #0004; stroke-width: 1.5; }
+.shutter circle { fill: #a9803c; stroke: #0005; }
 .shutter text { fill: #c39a6b; font: 700 1.15rem var(--font-heading); text-anchor: middle; }
 .covered .shutter { translate: 0 0; }
 .column.covered:is(:hover, :focus-visible) .shutter rect { fill: #7b5334; }
 
+.runs-on { display: none; text-align: end; }
+
 @media (max-width: 600px) {
+  .runs-on { display: block; }
+  .column { flex-basis: 24px; }
   .chart { gap: 0.2rem; }
   .legend { font-size: 0.65rem; }
   .totals { gap: 2px; }

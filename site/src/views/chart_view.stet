@@ -4,6 +4,9 @@ import ../play
 import ../rules/columns { Column }
 import ../words
 
+// A wider chart scrolls, so that its columns stay wide enough to tap.
+const columns_on_a_phone = 11
+
 pub view ChartView() {
   live ceiling = columns.ceiling(play.chart)
 
@@ -32,6 +35,9 @@ pub view ChartView() {
       }
     </div>
   </div>
+  if play.chart.size > columns_on_a_phone {
+    <p class="note runs-on">"The chart runs to {play.game.clues.highest()} →"</p>
+  }
 }
 
 view ColumnView(column: Column, ceiling: Int, is_current: Bool) {
@@ -80,7 +86,9 @@ view Bar(column: Column, ceiling: Int) {
     }
     <g class="shutter">
       <rect width="100%" height="100%" rx="5"/>
-      <text x="50%" y="26">"?"</text>
+      <rect class="inlay" x="14%" y="8" width="72%" height="92%" rx="3"/>
+      <text x="50%" y="34">"?"</text>
+      <circle cx="50%" cy="88%" r="4"/>
     </g>
     if column.yours > 0 {
       height = @unit * F64(column.yours)

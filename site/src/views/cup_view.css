@@ -39,7 +39,7 @@ h2 { font-size: 1.7rem; line-height: 1.15; outline: none; }
   from { translate: 0 -12px; opacity: 0; }
 }
 
-@media (max-width: 860px) {
+@media (max-width: 900px) {
   .cup-side { grid-template-columns: minmax(110px, 30%) 1fr; gap: 0.3rem 0.8rem; text-align: start; }
   .scene { grid-row: 1 / 4; align-self: center; }
   .coins { justify-content: start; }

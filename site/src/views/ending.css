@@ -9,15 +9,13 @@ h2 { font-size: 1.5rem; outline: none; }
 
 .onward { display: flex; gap: 0.4rem; margin-inline-start: auto; font-size: 0.9rem; }
 
-.sets { display: flex; flex-wrap: wrap; gap: 0.6rem; }
+.sets { display: grid; grid-template-columns: repeat(auto-fill, minmax(270px, 1fr)); gap: 0.6rem; }
 
 .set {
   display: grid;
-  flex: 1 1 auto;
+  grid-template-columns: 100%;
   gap: 4px;
   place-content: start;
-  width: auto;
-  min-width: 30%;
   padding: 0.55rem 0.7rem 0.7rem;
   border-radius: 10px;
   background: #ffffff0c;

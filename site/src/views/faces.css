@@ -6,5 +6,5 @@ text { font: 700 22px var(--font-heading); font-variant-numeric: lining-nums; te
 .blank .edge { display: none; }
 .blank .front { fill: #0003; stroke: var(--tint); stroke-dasharray: 4 3; stroke-opacity: 0.7; }
 
-.die-row { display: flex; flex-wrap: wrap; gap: 2px; }
-.die-row svg { width: 28px; height: 28px; }
+.die-row { display: flex; gap: 2px; }
+.die-row svg { flex: 0 1 30px; width: 30px; min-width: 0; height: 30px; }

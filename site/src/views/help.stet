@@ -46,9 +46,9 @@ pub view Help() {
   </p>
 }
 
-const first_die: Die = [1, 3, 3]
-const second_die: Die = [1, 2, 4]
-const example_total = 5
+const first_die: Die = [1, 4, 4]
+const second_die: Die = [1, 3, 6]
+const example_total = 7
 
 view Example() {
   <figure>

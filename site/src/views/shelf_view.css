@@ -1,3 +1,4 @@
+h3 { margin-block: 1.2rem 0.6rem; font-size: 1.15rem; }
 .cups { display: grid; grid-template-columns: repeat(auto-fill, minmax(215px, 1fr)); gap: 0.5rem; }
 
 .cup-card {

@@ -1,9 +1,14 @@
+/* The table stays in sight beside a long list of twins. */
+@media (min-width: 901px) {
+  .sums { position: sticky; top: 1rem; max-height: calc(100dvh - 2rem); overflow-y: auto; }
+}
+
 h2 { font-size: 1.2rem; }
 
 .layers { --cell: 2.1rem; display: flex; flex-wrap: wrap; justify-content: safe center; gap: 0.4rem 0.8rem; margin-top: 0.5rem; overflow-x: auto; }
-.layers.several { --cell: 1.4rem; }
+.layers.several { --cell: 1.35rem; }
 
-table { width: auto; border-collapse: separate; border-spacing: 2px; }
+table { width: auto; margin: 0; border-collapse: separate; border-spacing: 2px; }
 tr, tr:hover { background: none; }
 
 th, td {

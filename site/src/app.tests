@@ -1,4 +1,4 @@
-import test_tabs { css, open_tab }
+import test_tabs { browser_only, css, open_tab, wait }
 import ./player { carve, hidden_row, sets, speech, sums, tally, your_row }
 
 with test_tabs
@@ -227,4 +227,38 @@ test "the largest cup and its ending fit a phone" {
   tab.click("Guess these dice")
   tab.click("Show 69 more")
   expect not tab.overflows_horizontally(css("html"))
+}
+
+test "on a phone, a miss brings its bar into sight" {
+  tab = open_tab("/?cup=11")
+  tab.resize(360, 500)
+  carve(tab, [2, 2, 7, 8, 8, 4, 5, 8, 9, 12])
+  tab.click("Raise this face by 1")
+  tab.click("Guess these dice")
+  wait(1s)
+  bar = tab.bounding_box(css("#total-13.missed"))
+  expect bar.x + bar.width <= 360.0 and bar.y >= 0.0
+  expect tab.bounding_box(css(".speech")).y >= 0.0
+}
+
+test "a double click on the shelf doesn't ask a question of the chart behind it" {
+  browser_only()
+  tab = open_tab("/")
+  tab.resize(1280, 800)
+  tab.click("All cups")
+  tab.double_click(css(".cup-card strong", text: "Snake Eyes"))
+  expect tally(tab) == "0 coins spent · par is 6"
+}
+
+test "typing carves after a number has been clicked" {
+  tab = open_tab("/")
+  carve(tab, [3])
+  tab.press("2")
+  expect tab.is_visible("Die 2, face 2: 2")
+}
+
+test "no run of clicks, keys and reloads breaks the page" {
+  set_time_limit(120s)
+  tab = open_tab(each("/", "/?cup=7"))
+  tab.run_random_steps(150)
 }

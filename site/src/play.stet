@@ -98,7 +98,7 @@ pub fn examine(relative: Int) { @picked_relative = relative }
 
 pub fn ask(total: Int) {
   point_at(total)
-  saved.change(@id, it => it.record(:ask(total)))
+  if not @game.is_won() { saved.change(@id, it => it.record(:ask(total))) }
 }
 
 pub fn guess() {

@@ -9,7 +9,7 @@ import ../words
 import ./faces { FaceArt }
 
 pub view BenchView() {
-  <section class="panel bench" aria-label="Your dice">
+  <section class="panel bench" aria-label="Your dice" on.keydown={press(event)}>
     <header>
       <h2>"Carve your dice"</h2>
       <Tools/>
@@ -55,6 +55,11 @@ pub view BenchView() {
 fn guess() {
   play.guess()
   if play.game.is_won() { Window.focus("ending-title") }
+  if play.reply is :miss(total, _) {
+    play.point_at(total)
+    Window.scroll_into_view("total-{total}")
+  }
+
   Window.scroll_into_view("board")
 }
 
@@ -98,7 +103,6 @@ view FaceButton(spot: Spot, face: Face?) {
     aria-pressed={spot == play.spot}
     tabindex={if spot == play.spot { 0 } else { -1 }}
     on.click={play.pick(spot)}
-    on.keydown={press(event)}
   >
     <svg viewBox="0 0 40 40" aria-hidden="true"><FaceArt face={face} die={spot.die}/></svg>
   </button>

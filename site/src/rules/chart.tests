@@ -1,3 +1,5 @@
+import ./every_set { rolls }
+
 const ordinary: Die = [1, 2, 3, 4, 5, 6]
 
 test "two ordinary dice make the familiar triangle" {
@@ -21,4 +23,13 @@ test "the same odds aren't enough, since a bar is a count" {
 
 test "a difference is found past the end of the shorter chart" {
   expect Chart.of([[1, 2], [1, 3]]).first_difference(Chart.of([[1, 2], [1, 3, 24]])) == 25
+}
+
+type SmallDie = Die where it.size <= 12
+
+test "a chart agrees with a list of every combination" (a: SmallDie, b: SmallDie, c: SmallDie) {
+  (chart, totals) = (Chart.of([a, b, c]), rolls([a, b, c]))
+  for total in 0..=3 * max_face {
+    expect chart.at(total) == totals.count(roll => roll == total)
+  }
 }

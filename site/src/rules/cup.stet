@@ -26,7 +26,18 @@ pub fn Clues.highest(self) -> Int { @sides.size * @top }
 pub fn Clues.allows(self, total: Int) -> Bool { @lowest() <= total <= @highest() }
 
 pub fn Clues.totals(self) -> List<Int> {
+  claim result == range_list(@lowest(), @highest() + 1)
+
   List.filled_by(@highest() - @lowest() + 1, i => @lowest() + i)
+}
+
+// No combination of the hidden faces is left off the chart, where the player couldn't ask about it.
+pub proof fn chart_is_complete(hiding: Cup, total: Int) {
+  claim if total < hiding.clues().lowest() or total > hiding.clues().highest() {
+    dice.ways(hiding.dice, total) == 0
+  }
+
+  dice.no_ways_out_of_reach(hiding.dice, hiding.top, total)
 }
 
 expect Cup { dice: [[1, 2], [1, 1, 3]], top: 4 }.clues().totals() == [2, 3, 4, 5, 6, 7, 8]

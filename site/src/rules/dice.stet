@@ -31,6 +31,22 @@ pub proof fn ways_counts_combinations(a: Die, b: Die, c: Die, total: Int) {
   claim ways([a, b, c], total) == c.sum(z => b.sum(y => a.count(x => x + y + z == total)))
 }
 
+// Dice can't make a total below the sum of their 1s, or above that of their highest faces.
+pub proof fn no_ways_out_of_reach(dice: [Die], top: Face, total: Int) {
+  require every die in dice {
+    every face in die { face <= top }
+  }
+
+  claim if total < dice.size or total > dice.size * top { ways(dice, total) == 0 }
+
+  if dice.size > 0 and (total < dice.size or total > dice.size * top) {
+    others = dice[..dice.size - 1]
+    prove every face in dice[dice.size - 1] { ways(others, total - face) == 0 } by {
+      no_ways_out_of_reach(others, top, total - face)
+    }
+  }
+}
+
 // The number of sides that each die has.
 pub fn shape(dice: [Die]) -> List<Int> { dice.map(die => die.size) }
 

@@ -24,7 +24,7 @@ pub type Game {
   claim if @winner is some(carved) { roll_alike(carved, @hidden) }
 
 pub fn Game.new(hiding: Cup) -> Game {
-  claim result.hidden == hiding.dice
+  claim result.hidden == hiding.dice and result.clues == hiding.clues()
   claim every total: Int { not result.is_uncovered(total) }
 
   Game { hidden: hiding.dice, chart: Chart.of(hiding.dice), clues: hiding.clues() }
@@ -85,7 +85,13 @@ pub fn Game.guess(edit self, carved: [Die]) -> Verdict {
     }
   }
 
-  claim @hidden == old @hidden and @asked == old @asked
+  // Nobody pays for a guess that wins, or for one that uncovers nothing.
+  claim @misses == old @misses
+    or (result != :won and any other in @clues.lowest()..=@clues.highest() {
+      @is_uncovered(other) and not old @is_uncovered(other)
+    })
+
+  claim identical(self, Game { ..old self, misses: @misses, winner: @winner })
 
   total = @chart.first_difference(Chart.of(carved)) else {
     if not @is_won() { @winner = carved }

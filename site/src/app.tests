@@ -1,4 +1,4 @@
-import test_tabs { browser_only, css, open_tab, wait }
+import test_tabs { css, open_tab, wait }
 import ./player { carve, hidden_row, sets, speech, sums, tally, your_row }
 
 with test_tabs
@@ -242,11 +242,12 @@ test "on a phone, a miss brings its bar into sight" {
 }
 
 test "a double click on the shelf doesn't ask a question of the chart behind it" {
-  browser_only()
   tab = open_tab("/")
   tab.resize(1280, 800)
   tab.click("All cups")
-  tab.double_click(css(".cup-card strong", text: "Snake Eyes"))
+  card = css(".cup-card strong", text: "Snake Eyes")
+  expect tab.bounding_box(card).overlaps(tab.bounding_box(css(".totals")))
+  tab.double_click(card)
   expect tally(tab) == "0 coins spent · par is 6"
 }
 

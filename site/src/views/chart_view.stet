@@ -50,7 +50,7 @@ view ColumnView(column: Column, ceiling: Int, is_current: Bool) {
     tabindex={if is_current { 0 } else { -1 }}
     aria-label={describe(column)}
     aria-description="The dice on top have {words.ways(column.yours)}"
-    on.click={if not is_second_click(event) { play.ask(column.total) }}
+    on.click={play.ask(column.total)}
     on.focus={play.point_at(column.total)}
     on.pointerenter={play.point_at(column.total)}
   >
@@ -62,9 +62,6 @@ view ColumnView(column: Column, ceiling: Int, is_current: Bool) {
     <span class="your-count">"{column.yours}"</span>
   </button>
 }
-
-// A double click on the shelf closes it and then lands on the chart, which mustn't cost a coin.
-fn is_second_click(event: PointerEvent) -> Bool { event.click_count > 1 and not event.touch }
 
 fn describe(column: Column) -> Text {
   count = column.hidden else return "Ask about {column.total}"

@@ -45,6 +45,14 @@ test "the player's chart grows with each cut, on top of the hidden one" {
     == ["3", "4", "5"]
 }
 
+test "both charts shrink for a tall bar, but only once it's uncovered" {
+  tab = open_tab("/?cup=8")
+  expect tab.attribute(css("#total-2 .outline"), "height") == "25%"
+  tab.click("Ask about 7")
+  expect tab.attribute(css("#total-2 .outline"), "height") == "12.5%"
+  expect tab.attribute(css("#total-7 .block:nth-child(6)"), "y") == "25%"
+}
+
 test "a face can be carved again or erased, and Undo takes back even Clear" {
   tab = open_tab("/")
   expect tab.is_disabled("Undo") and tab.is_disabled("Clear")

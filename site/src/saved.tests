@@ -69,6 +69,17 @@ test "each cup keeps its own game, and the shelf shows how each stands" {
   expect tab.texts(css(".cup-card .note"))[..3] == ["d2 + d3 ★★★", "d3 + d3 · begun", "d3 + d4"]
 }
 
+test "the twin that was picked in one ending isn't carried to the next" {
+  tab = open_tab("/?cup=4")
+  carve(tab, [2, 3, 4, 2, 3, 4])
+  tab.click("Guess these dice")
+  tab.click(css(".set:nth-child(4)"))
+  tab.click("Next cup")
+  carve(tab, [2, 6, 8, 4, 4, 9])
+  tab.click("Guess these dice")
+  expect tab.texts(css(".set[aria-pressed=true] .eyebrow")) == ["Under the cup"]
+}
+
 test "playing again asks first, and then covers everything" {
   tab = open_tab("/")
   carve(tab, [3, 2, 4])

@@ -21,6 +21,10 @@ pub fn shape(clues: Clues) -> Text {
   }
 }
 
+expect shape(Clues { sides: [6, 6], top: 8 }) == "Two dice, with 6 faces each"
+expect shape(Clues { sides: [4, 4, 4], top: 8 }) == "Three dice, with 4 faces each"
+expect shape(Clues { sides: [4, 4, 6], top: 8 }) == "Three dice, with 4, 4 and 6 faces"
+
 pub fn speech(reply: Reply, played: Game, greeting: Str) -> Text {
   match reply {
     :greeting => greeting

@@ -10,7 +10,7 @@ h2 { font-size: 1.7rem; line-height: 1.15; outline: none; }
 .cup text { fill: var(--brass); font: 700 32px var(--font-heading); text-anchor: middle; }
 
 .cup { transform-origin: 140px 100px; transition: transform 0.9s cubic-bezier(0.3, 1.25, 0.5, 1); }
-.lifted .cup { transform: translate(8px, -60px) rotate(68deg) scale(0.44); }
+.lifted .cup { transform: translate(8px, -65px) rotate(68deg) scale(0.4); }
 .lifted .shadow { opacity: 0.4; }
 .found { animation: appear 0.4s backwards; }
 

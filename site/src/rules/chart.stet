@@ -9,6 +9,7 @@ pub fn Chart.of(set: [Die]) -> Chart {
   // With no dice, there's one way to make 0.
   var chart = Chart { bars: [1] }
   for done, die in set {
+    // So far, this is the chart of the dice that are done.
     invariant every total: Int { height(chart.bars, total) == ways(set[..done], total) }
 
     chart = chart.with_die(die)

@@ -11,6 +11,12 @@ pub fn carve(tab: BrowserTab, faces: [Int]) {
   for face in faces { tab.click("Carve {face}") }
 }
 
+// Asks about every total, and returns the answers.
+pub fn uncover_all(tab: BrowserTab) -> Text {
+  for total in tab.texts(css(".total")) { tab.click("Ask about {total}") }
+  hidden_row(tab)
+}
+
 // The ending's cards, as in "Twin: 1 2 / 1 3 5".
 pub fn sets(tab: BrowserTab) -> List<Text> {
   labels = tab.texts(css(".set .eyebrow"))

@@ -1,5 +1,5 @@
-import test_tabs { BrowserTab, css, open_tab, wait }
-import ./player { carve, hidden_row, tally, your_row }
+import test_tabs { BrowserTab, css, open_blank_tab, open_tab, wait }
+import ./player { carve, hidden_row, sets, tally, uncover_all, your_row }
 import ./rules/shelf
 
 with test_tabs
@@ -107,27 +107,51 @@ test "going back while it asks about playing again erases nothing" {
 test "a random cup is new each time, and its address gives a friend the same dice" {
   tab = open_tab("/")
   choose(tab, "Apprentice's Cup")
-  earlier = tab.address()
+  (earlier, earlier_bars) = (tab.address(), uncover_all(tab))
   choose(tab, "Apprentice's Cup")
-  expect tab.address() != earlier
+  expect tab.address() != earlier and uncover_all(tab) != earlier_bars
 
   friend = open_tab(tab.address(), browser: "phone")
-  for total in 2..=14 {
-    for player in [tab, friend] { player.click("Ask about {total}") }
-  }
-
-  expect hidden_row(friend) == hidden_row(tab)
+  expect uncover_all(friend) == hidden_row(tab)
 }
 
+// The page runs as JavaScript, whose numbers are too small for the last seed.
+test "an old link hides the dice that it always has, and leads on to a cup of its grade" {
+  (code, grade, faces, expected) = each(
+    ("apprentice-999999", "apprentice", "2 5 6 3 4 6", "1 2 5 6 / 1 3 4 6"),
+    ("2028-02-29", "journeyman", "4 8 9 2 2 2 3 4", "1 4 8 9 / 1 2 2 2 3 4"),
+    ("master-9223372036854775807", "master", "2 4 5 3 6 8 2 5 6", "1 2 4 5 / 1 2 5 6 / 1 3 6 8"),
+  )
+
+  tab = open_tab("/?cup={code}")
+  for face in faces.words() { tab.click("Carve {face}") }
+  tab.click("Guess these dice")
+  expect sets(tab)[0] == "Under the cup: {expected}"
+  tab.click("Next cup")
+  expect tab.address().starts_with("/?cup={grade}-") and tab.address() != "/?cup={code}"
+}
+
+// A test begins on 2027-03-01, at 09:00 UTC. That day hides 1 1 7 8 and 1 1 1 2 4 8, and the next
+// hides 1 2 5 6 and 1 1 2 8 8 9.
 test "the daily cup changes with the day" {
   tab = open_tab("/")
   choose(tab, "The Daily Cup")
-  today = tab.address()
+  expect tab.address() == "/?cup=2027-03-01"
+  expect uncover_all(tab) == "6 2 0 2 0 0 3 6 1 1 1 0 0 1 1 0 0"
   choose(tab, "The Daily Cup")
-  expect tab.address() == today
+  expect tab.address() == "/?cup=2027-03-01"
   wait(24h)
   choose(tab, "The Daily Cup")
-  expect tab.address() != today
+  expect tab.address() == "/?cup=2027-03-02"
+  expect uncover_all(tab) == "2 3 1 0 2 3 1 2 3 1 0 2 3 1 0 0 0"
+}
+
+test "the daily cup goes by the player's own date" {
+  tab = open_blank_tab()
+  tab.set_time_zone("Pacific/Honolulu")
+  tab.visit("/")
+  choose(tab, "The Daily Cup")
+  expect tab.address() == "/?cup=2027-02-28"
 }
 
 test "the whole shelf can be played through, and leads on to a random cup" {

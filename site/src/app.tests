@@ -107,6 +107,14 @@ test "a wrong guess reveals the lowest disagreement, and is paid for once" {
   expect speech(tab).ends_with("your guess had 1.")
 }
 
+test "a miss gives the dice maker's count and then the player's" {
+  tab = open_tab("/?cup=2")
+  carve(tab, [2, 3, 4, 4])
+  tab.click("Guess these dice")
+  expect speech(tab)
+    == "No. Our charts first disagree at 3, where my dice have 2 ways and your guess had 1."
+}
+
 test "the advice follows the bench, and blank faces can't be guessed" {
   tab = open_tab("/")
   expect tab.is_visible("3 faces are still blank.") and tab.is_disabled("Guess these dice")
@@ -128,6 +136,16 @@ test "a guess can first go wrong beyond the end of the chart" {
   tab.click("Guess these dice")
   expect speech(tab)
     == "No. Our charts first disagree at 10, where my dice have 0 ways and your guess had 1."
+}
+
+test "two dice can first go wrong below the chart of three, which uncovers nothing and is free" {
+  tab = open_tab("/?cup=7")
+  tab.click("Remove a die")
+  carve(tab, [1, 2, 2])
+  tab.click("Guess these dice")
+  expect speech(tab)
+    == "No. Our charts first disagree at 2, where my dice have 0 ways and your guess had 2."
+  expect hidden_row(tab) == "? ? ? ? ? ? ? ? ? ? ? ? ?" and tally(tab).starts_with("0 coins spent")
 }
 
 test "the right dice, in any order, lift the cup and uncover the whole chart" {

@@ -1,6 +1,5 @@
 // The sentences that the page builds from the game.
 import ./rules/bench { Bench }
-import ./rules/chart { Chart }
 import ./rules/columns { Column }
 import ./rules/cup { Clues }
 import ./rules/dice { combinations, in_order }
@@ -28,24 +27,15 @@ expect shape(Clues { sides: [4, 4, 6], top: 8 }) == "Three dice, with 4, 4 and 6
 pub fn speech(reply: Reply, played: Game, greeting: Str) -> Text {
   match reply {
     :greeting => greeting
-    :count(total) => match known_count(played, total) {
-      0 => "There's no way at all for my dice to make {total}."
-      count => "My dice make {total} in exactly {ways(count)}."
-    }
-    :miss(total, guessed) => {
-      mine = ways(known_count(played, total))
-      yours = Chart.of(guessed).at(total)
-      "No. Our charts first disagree at {total}, where my dice have {mine} and your guess had {yours}."
-    }
+    :count(total, 0) => "There's no way at all for my dice to make {total}."
+    :count(total, count) => "My dice make {total} in exactly {ways(count)}."
+    :miss(miss) => "No. Our charts first disagree at {miss.total}, where my dice have {ways(miss.hidden)} and your guess had {miss.yours}."
     :win
       if played.winner.map(set => in_order(set)) == played.revealed().map(set => in_order(set)) =>
         "Every bar matches, and so does every face. Well carved."
     :win => "Those aren't my dice, and yet every bar matches! No total could ever tell them apart, so you win."
   }
 }
-
-// A total that a reply names has been uncovered, unless it's off the chart and can't be made.
-fn known_count(played: Game, total: Int) -> Int { played.bar(total) else 0 }
 
 // How the trial dice compare with the chart. This is given only what the player can see.
 pub fn advice(trial: Bench, shown: [Column]) -> Text {

@@ -6,10 +6,13 @@ import ./dice { Dice, Die, roll_alike, ways }
 pub const question_price = 1
 pub const miss_price = 2
 
-pub type Verdict = won | missed(total: Int)
+// Where a guess first went wrong, and the ways that each set of dice has to make that total.
+pub data Miss { total: Int, hidden: Int, yours: Int }
 
-// The hidden dice and their chart are private, so the page can only learn of them through `bar`
-// and `revealed`.
+pub type Verdict = won | missed(Miss)
+
+// The hidden dice and their chart are private, so the page can only learn of them through `bar`,
+// `revealed` and a Miss.
 pub type Game {
   hidden: Dice,
   chart: Chart,
@@ -20,12 +23,19 @@ pub type Game {
   pub readonly winner: Dice? = none,
 }
   claim every total: Int { @chart.at(total) == ways(@hidden, total) }
+  claim every total: Int { @clues.allows(total) or ways(@hidden, total) == 0 }
   // Nobody ever wins with dice that roll differently.
   claim if @winner is some(carved) { roll_alike(carved, @hidden) }
 
 pub fn Game.new(hiding: Cup) -> Game {
   claim result.hidden == hiding.dice and result.clues == hiding.clues()
   claim every total: Int { not result.is_uncovered(total) }
+
+  prove every total: Int {
+    hiding.clues().allows(total) or ways(hiding.dice, total) == 0
+  } by {
+    cup.chart_is_complete(hiding, total)
+  }
 
   Game { hidden: hiding.dice, chart: Chart.of(hiding.dice), clues: hiding.clues() }
 }
@@ -71,17 +81,22 @@ pub fn Game.ask(edit self, total: Int) {
 pub fn Game.guess(edit self, carved: [Die]) -> Verdict {
   claim (result == :won) == roll_alike(carved, @hidden)
   claim @is_won() == (old @is_won() or result == :won)
-  claim if result is :missed(total) {
-    ways(carved, total) != ways(@hidden, total) and every lower: Int {
-      lower >= total or ways(carved, lower) == ways(@hidden, lower)
+  claim if result is :missed(miss) {
+    ways(carved, miss.total) != ways(@hidden, miss.total) and every lower: Int {
+      lower >= miss.total or ways(carved, lower) == ways(@hidden, lower)
     }
   }
 
+  // Both counts are exact, even at a total that's off the chart.
+  claim if result is :missed(miss) {
+    miss.hidden == ways(@hidden, miss.total) and miss.yours == ways(carved, miss.total)
+  }
+
   // A miss uncovers the bars up to that total, and gives away nothing above it.
-  claim if result is :missed(total) {
+  claim if result is :missed(miss) {
     every other: Int {
       not @clues.allows(other)
-        or @is_uncovered(other) == (old @is_uncovered(other) or other <= total)
+        or @is_uncovered(other) == (old @is_uncovered(other) or other <= miss.total)
     }
   }
 
@@ -93,14 +108,15 @@ pub fn Game.guess(edit self, carved: [Die]) -> Verdict {
 
   claim identical(self, Game { ..old self, misses: @misses, winner: @winner })
 
-  total = @chart.first_difference(Chart.of(carved)) else {
+  yours = Chart.of(carved)
+  total = @chart.first_difference(yours) else {
     if not @is_won() { @winner = carved }
     return :won
   }
 
   // A miss that teaches nothing, such as the same guess made twice, is free.
   if @has_cover_up_to(total) { @misses.push(total) }
-  :missed(total)
+  :missed(Miss { total, hidden: @chart.at(total), yours: yours.at(total) })
 }
 
 fn Game.has_cover_up_to(self, last: Int) -> Bool {

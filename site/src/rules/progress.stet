@@ -3,7 +3,7 @@ import json { Json }
 import ./bench { Bench }
 import ./cup { Cup }
 import ./dice { Dice }
-import ./game { Game }
+import ./game { Game, Miss }
 import ./par
 
 pub type Move = ask(Int) | guess(Dice)
@@ -18,7 +18,7 @@ pub fn Progress.record(edit self, take move: Move) {
 }
 
 // What the dice maker had to say to the latest move.
-pub type Reply = greeting | count(total: Int) | miss(total: Int, guessed: Dice) | win
+pub type Reply = greeting | count(total: Int, ways: Int) | miss(Miss) | win
 
 pub fn replay(hiding: Cup, moves: [Move]) -> (Game, Reply) {
   var played = Game(hiding), reply = Reply.greeting
@@ -27,11 +27,13 @@ pub fn replay(hiding: Cup, moves: [Move]) -> (Game, Reply) {
     match move {
       :ask(total) => {
         played.ask(total)
-        reply = :count(total)
+
+        // Only a total that's off the chart is still covered, and the dice can't make that.
+        reply = :count(total, played.bar(total) else 0)
       }
       :guess(carved) => reply = match played.guess(carved) {
         :won => :win
-        :missed(total) => :miss(total, carved)
+        :missed(miss) => :miss(miss)
       }
     }
   }

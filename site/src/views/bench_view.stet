@@ -55,9 +55,9 @@ pub view BenchView() {
 fn guess() {
   play.guess()
   if play.game.is_won() { Window.focus("ending-title") }
-  if play.reply is :miss(total, _) {
-    play.point_at(total)
-    Window.scroll_into_view("total-{total}")
+  if play.reply is :miss(miss) {
+    play.point_at(miss.total)
+    Window.scroll_into_view("total-{miss.total}")
   }
 
   Window.scroll_into_view("board")

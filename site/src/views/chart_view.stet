@@ -46,7 +46,7 @@ view ColumnView(column: Column, ceiling: Int, is_current: Bool) {
     id="total-{column.total}"
     class="plain column {column.fit().name}"
     class.spotlit={play.spotlight == column.total}
-    class.missed={play.reply is :miss(total, _) and total == column.total}
+    class.missed={play.reply is :miss(miss) and miss.total == column.total}
     tabindex={if is_current { 0 } else { -1 }}
     aria-label={describe(column)}
     aria-description="The dice on top have {words.ways(column.yours)}"

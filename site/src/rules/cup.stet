@@ -17,7 +17,18 @@ fn is_fair(set: [Die], top: Face) -> Bool {
     )
 }
 
-pub fn Cup.clues(self) -> Clues { Clues { sides: shape(@dice), top: @top } }
+pub fn Cup.clues(self) -> Clues {
+  // All that the dice maker says is true.
+  claim result.sides == @dice.map(die => die.size)
+  claim every die in @dice {
+    die.has(1) and every face in die { face <= result.top }
+  }
+
+  // The limit doesn't depend on the faces, and is one that the player can carve.
+  claim result.top == @top and result.highest() <= max_face
+
+  Clues { sides: shape(@dice), top: @top }
+}
 
 // The chart has a bar for every total from `lowest` to `highest`. These come from the clues, so
 // that the chart's width gives nothing away.
@@ -27,6 +38,9 @@ pub fn Clues.allows(self, total: Int) -> Bool { @lowest() <= total <= @highest()
 
 pub fn Clues.totals(self) -> List<Int> {
   claim result == range_list(@lowest(), @highest() + 1)
+
+  // Every column can be asked about.
+  claim every total in result { @allows(total) }
 
   List.filled_by(@highest() - @lowest() + 1, i => @lowest() + i)
 }

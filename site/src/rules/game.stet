@@ -30,6 +30,7 @@ pub type Game {
 pub fn Game.new(hiding: Cup) -> Game {
   claim result.hidden == hiding.dice and result.clues == hiding.clues()
   claim every total: Int { not result.is_uncovered(total) }
+  claim result.coins_spent() == 0 and result.winner is none
 
   prove every total: Int {
     hiding.clues().allows(total) or ways(hiding.dice, total) == 0
@@ -73,6 +74,7 @@ pub fn Game.ask(edit self, total: Int) {
   }
 
   claim @asked.size == old @asked.size + Int(is_news)
+  claim @coins_spent() == old @coins_spent() + if is_news { 1 } else { 0 }
   claim identical(self, Game { ..old self, asked: @asked })
 
   if @clues.allows(total) and not @is_uncovered(total) { @asked.push(total) }
@@ -81,6 +83,12 @@ pub fn Game.ask(edit self, total: Int) {
 pub fn Game.guess(edit self, carved: [Die]) -> Verdict {
   claim (result == :won) == roll_alike(carved, @hidden)
   claim @is_won() == (old @is_won() or result == :won)
+  claim if result == :won and not old @is_won() {
+    @winner == carved
+  } else {
+    @winner == old @winner
+  }
+
   claim if result is :missed(miss) {
     ways(carved, miss.total) != ways(@hidden, miss.total) and every lower: Int {
       lower >= miss.total or ways(carved, lower) == ways(@hidden, lower)
@@ -100,11 +108,13 @@ pub fn Game.guess(edit self, carved: [Die]) -> Verdict {
     }
   }
 
-  // Nobody pays for a guess that wins, or for one that uncovers nothing.
-  claim @misses == old @misses
-    or (result != :won and any other in @clues.lowest()..=@clues.highest() {
-      @is_uncovered(other) and not old @is_uncovered(other)
-    })
+  // Nobody pays for a guess that wins, or for one that uncovers nothing. Any other costs two coins,
+  // however many bars it uncovers.
+  claim if result != :won and @shows_more_than(old self) {
+    @coins_spent() == old @coins_spent() + 2
+  } else {
+    @coins_spent() == old @coins_spent() and @misses == old @misses
+  }
 
   claim identical(self, Game { ..old self, misses: @misses, winner: @winner })
 
@@ -117,6 +127,12 @@ pub fn Game.guess(edit self, carved: [Die]) -> Verdict {
   // A miss that teaches nothing, such as the same guess made twice, is free.
   if @has_cover_up_to(total) { @misses.push(total) }
   :missed(Miss { total, hidden: @chart.at(total), yours: yours.at(total) })
+}
+
+spec fn Game.shows_more_than(self, before: Game) -> Bool {
+  any total in @clues.lowest()..=@clues.highest() {
+    @is_uncovered(total) and not before.is_uncovered(total)
+  }
 }
 
 fn Game.has_cover_up_to(self, last: Int) -> Bool {

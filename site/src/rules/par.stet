@@ -35,7 +35,15 @@ pub const max_stars = 3
 
 // Two stars allow half as much again as par.
 pub fn stars(coins: Int, par: Int) -> Int {
+  claim 1 <= result <= max_stars
+  claim (result == 3) == (coins <= par)
+  claim if par >= 0 { (result == 1) == (coins > par + par / 2) }
+
   if coins <= par { 3 } else if coins * 2 <= par * 3 { 2 } else { 1 }
+}
+
+pub proof fn thrift_never_costs_a_star(fewer: Size, more: Size, par: Size) {
+  claim if fewer <= more { stars(fewer, par) >= stars(more, par) }
 }
 
 expect [0, 6, 7, 9, 10].map(coins => stars(coins, 6)) == [3, 3, 2, 2, 1]

@@ -33,7 +33,7 @@ pub live reply = @replayed.1
 
 pub live blank_bench = Bench(@game.clues.sides)
 pub live trial = @so_far.bench else @blank_bench
-pub live can_guess = @trial.blanks().is_empty()
+pub live can_guess = @trial.finished() is not none
 pub live can_undo = @history.can_undo()
 
 // The face that the next cut goes on. The one that was picked may since have been taken off.
@@ -102,7 +102,7 @@ pub fn ask(total: Int) {
 }
 
 pub fn guess() {
-  carved = @trial.carved()
+  carved = @trial.finished() else return
   saved.change(@id, it => it.record(:guess(carved)))
 }
 

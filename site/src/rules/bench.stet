@@ -1,6 +1,6 @@
 // The player's trial dice. They needn't have the shape of the hidden ones, since a twin may not.
 import json { Json }
-import ./dice { Dice, Face, max_dice, max_sides, min_dice, min_sides }
+import ./dice { Dice, Die, Face, is_carvable, max_dice, max_sides, min_dice, min_sides }
 
 // A face that's none is blank.
 pub type TrialDie = List<Face?>
@@ -17,6 +17,13 @@ pub Bench is Json
 pub fn Bench.new(sides: [Int]) -> Bench {
   require min_dice <= sides.size <= max_dice
   require every count in sides { min_sides <= count <= max_sides }
+
+  claim result.dice.map(die => die.size) == sides
+  claim every die in result.dice {
+    every side, face in die {
+      face == if side == 0 { some(1) } else { none }
+    }
+  }
 
   Bench { dice: sides.map(count => new_die(count)) }
 }
@@ -47,6 +54,26 @@ pub fn Bench.allows(self, change: Edit) -> Bool {
 }
 
 pub fn Bench.apply(edit self, change: Edit) {
+  spec before = old @dice
+
+  // An edit touches only what it names.
+  claim if not (old self).allows(change) {
+    @dice == before
+  } else {
+    match change {
+      :carve(spot, face) =>
+        @dice == before.with_item_at(spot.die, before[spot.die].with_item_at(spot.side, face))
+      :add_side(die) => @dice == before.with_item_at(die, before[die] + [none])
+      :remove_side(die) => any side, face in before[die] {
+        @dice == before.with_item_at(die, before[die].without(side))
+          and (face is none or not before[die].has(none))
+      }
+      :add_die => @dice == before + [[some(1), none]]
+      :remove_die => @dice == before[..before.size - 1]
+      :replace(other) => self == other
+    }
+  }
+
   if not @allows(change) { return }
   match change {
     :carve(spot, face) => @dice[spot.die][spot.side] = face
@@ -89,4 +116,24 @@ pub fn Bench.blank_after(self, spot: Spot) -> Spot? {
 }
 
 // The dice as far as they go. A blank face is in no combination, so the chart grows with each cut.
-pub fn Bench.carved(self) -> Dice { @dice.map(die => die.filter_map(face => face)) }
+pub fn Bench.carved(self) -> Dice {
+  claim result.size == @dice.size
+  claim every i, die in result {
+    die.map(face => some(face)) == @dice[i].filter(face => face is not none)
+  }
+
+  @dice.map(die => die.filter_map(face => face))
+}
+
+// The dice to guess with, or none while any face is blank.
+pub fn Bench.finished(self) -> Dice? {
+  claim (result is none) == any die in @dice { die.has(none) }
+  claim if result is some(set) { @shows(set) and is_carvable(set) }
+
+  if @dice.any(die => die.has(none)) { none } else { @carved() }
+}
+
+// Whether the bench has just these dice, face for face.
+pub spec fn Bench.shows(self, set: [Die]) -> Bool {
+  @dice == set.map(die => die.map(face => some(face)))
+}

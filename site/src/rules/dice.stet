@@ -47,6 +47,13 @@ pub proof fn no_ways_out_of_reach(dice: [Die], top: Face, total: Int) {
   }
 }
 
+// Whether a player could carve this set, and guess it.
+pub fn is_carvable(dice: [Die]) -> Bool {
+  claim result == (2 <= dice.size <= 3 and every die in dice { 2 <= die.size <= 12 })
+
+  min_dice <= dice.size <= max_dice and dice.all(die => min_sides <= die.size <= max_sides)
+}
+
 // The number of sides that each die has.
 pub fn shape(dice: [Die]) -> List<Int> { dice.map(die => die.size) }
 

@@ -41,6 +41,11 @@ pub fn Game.new(hiding: Cup) -> Game {
   Game { hidden: hiding.dice, chart: Chart.of(hiding.dice), clues: hiding.clues() }
 }
 
+// This lets other modules' claims name the dice. No code can call it.
+pub spec fn Game.hides(self, hiding: Cup) -> Bool {
+  @hidden == hiding.dice and @clues == hiding.clues()
+}
+
 pub fn Game.is_won(self) -> Bool { @winner is not none }
 
 pub fn Game.coins_spent(self) -> Int { @asked.size * question_price + @misses.size * miss_price }

@@ -5,6 +5,7 @@ import ./cup { Cup }
 import ./dice { Dice }
 import ./game { Game, Miss }
 import ./par
+import ./rulebook
 
 pub type Move = ask(Int) | guess(Dice)
 pub Move is Json
@@ -21,9 +22,15 @@ pub fn Progress.record(edit self, take move: Move) {
 pub type Reply = greeting | count(total: Int, ways: Int) | miss(Miss) | win
 
 pub fn replay(hiding: Cup, moves: [Move]) -> (Game, Reply) {
+  claim follows_rulebook(result.0, hiding, moves)
+  claim rulebook.is_true_reply(result.1, hiding, moves)
+
   var played = Game(hiding), reply = Reply.greeting
-  for move in moves {
-    if played.is_won() { break }
+  for at, move in moves {
+    invariant follows_rulebook(played, hiding, moves[..at])
+    invariant rulebook.is_true_reply(reply, hiding, moves[..at])
+
+    if played.is_won() { continue }
     match move {
       :ask(total) => {
         played.ask(total)
@@ -41,9 +48,26 @@ pub fn replay(hiding: Cup, moves: [Move]) -> (Game, Reply) {
   (played, reply)
 }
 
+pub spec fn follows_rulebook(played: Game, hiding: Cup, moves: [Move]) -> Bool {
+  played.hides(hiding)
+    and played.is_won() == rulebook.is_won(hiding, moves)
+    and (if played.winner is some(carved) { moves.has(:guess(carved)) })
+    and played.coins_spent() == rulebook.bill(hiding, moves)
+    and every total: Int {
+      not hiding.clues().allows(total)
+        or played.is_uncovered(total) == rulebook.is_known(hiding, moves, total)
+    }
+}
+
 pub type Standing = untouched | begun | solved(stars: Int)
 
 pub fn Progress.standing(self, hiding: Cup) -> Standing {
+  claim (result is :solved(_)) == rulebook.is_won(hiding, @moves)
+  claim (result == :untouched) == (@moves.is_empty() and @bench is none)
+  claim if result is :solved(stars) {
+    stars == par.stars(replay(hiding, @moves).0.coins_spent(), par.of(hiding))
+  }
+
   if self == Progress {} { return :untouched }
   (played, _) = replay(hiding, @moves)
   if played.is_won() { :solved(par.stars(played.coins_spent(), par.of(hiding))) } else { :begun }

@@ -1,0 +1,102 @@
+// What a list of moves comes to, said as plainly as possible and without a Game. The page never
+// runs this. `progress.replay` is proved to agree with it.
+import ./cup { Cup }
+import ./dice { Die, roll_alike, ways }
+import ./progress { Move, Reply }
+
+pub spec fn wins(hiding: Cup, move: Move) -> Bool {
+  move is :guess(carved) and roll_alike(carved, hiding.dice)
+}
+
+pub spec fn is_won(hiding: Cup, moves: [Move]) -> Bool {
+  any move in moves { wins(hiding, move) }
+}
+
+pub spec fn agree_below(a: [Die], b: [Die], total: Int) -> Bool {
+  every lower: Int { lower >= total or ways(a, lower) == ways(b, lower) }
+}
+
+// A question tells of its own bar, and a guess of each bar that has no disagreement below it.
+pub spec fn tells(hiding: Cup, move: Move, total: Int) -> Bool {
+  match move {
+    :ask(asked) => asked == total
+    :guess(carved) => agree_below(carved, hiding.dice, total)
+  }
+}
+
+pub spec fn is_known(hiding: Cup, moves: [Move], total: Int) -> Bool {
+  any move in moves { tells(hiding, move, total) }
+}
+
+pub spec fn is_news(hiding: Cup, earlier: [Move], move: Move) -> Bool {
+  any total in hiding.clues().lowest()..=hiding.clues().highest() {
+    tells(hiding, move, total) and not is_known(hiding, earlier, total)
+  }
+}
+
+pub spec fn price(hiding: Cup, earlier: [Move], move: Move) -> Int {
+  if wins(hiding, move) or not is_news(hiding, earlier, move) { return 0 }
+  if move is :ask(_) { 1 } else { 2 }
+}
+
+pub spec fn bill(hiding: Cup, moves: [Move]) -> Int {
+  last = moves.last() else return 0
+  earlier = moves[..moves.size - 1]
+  bill(hiding, earlier) + price(hiding, earlier, last)
+}
+
+// Until a win, the dice maker answers the latest move, and every number that she gives is exact.
+pub spec fn is_true_reply(reply: Reply, hiding: Cup, moves: [Move]) -> Bool {
+  if is_won(hiding, moves) { return reply == :win }
+  last = moves.last() else return reply == :greeting
+  match last {
+    :ask(asked) =>
+      reply is :count(total, count) and total == asked and count == ways(hiding.dice, asked)
+    :guess(carved) => reply is :miss(miss)
+      and miss.hidden == ways(hiding.dice, miss.total)
+      and miss.yours == ways(carved, miss.total)
+      and miss.hidden != miss.yours
+      and agree_below(carved, hiding.dice, miss.total)
+  }
+}
+
+// However long ago it was first made, a move is only ever paid for once.
+pub proof fn a_repeat_is_free(hiding: Cup, moves: [Move], again: Move) {
+  claim if moves.has(again) { bill(hiding, moves + [again]) == bill(hiding, moves) }
+}
+
+pub proof fn the_score_stands_after_a_win(hiding: Cup, moves: [Move], later: [Move]) {
+  claim if is_won(hiding, moves) { bill(hiding, moves + later) == bill(hiding, moves) }
+}
+
+// Nobody is ever charged more than two coins for each bar that they've been shown.
+pub proof fn coins_buy_bars(hiding: Cup, moves: [Move]) {
+  spec totals = range_list(hiding.clues().lowest(), hiding.clues().highest() + 1)
+  claim 0 <= bill(hiding, moves) <= 2 * count_known(hiding, moves, totals)
+
+  if moves.last() is some(last) {
+    earlier = moves[..moves.size - 1]
+    coins_buy_bars(hiding, earlier)
+    news_adds_a_bar(hiding, earlier, last, totals)
+    prove earlier + [last] == moves
+    prove every total in hiding.clues().lowest()..=hiding.clues().highest() {
+      totals[total - hiding.clues().lowest()] == total
+    }
+  }
+}
+
+spec fn count_known(hiding: Cup, moves: [Move], totals: [Int]) -> Int {
+  totals.count(total => is_known(hiding, moves, total))
+}
+
+proof fn news_adds_a_bar(hiding: Cup, earlier: [Move], move: Move, totals: [Int]) {
+  spec gain = count_known(hiding, earlier + [move], totals) - count_known(hiding, earlier, totals)
+  claim gain >= 0
+  claim every total in totals {
+    if tells(hiding, move, total) and not is_known(hiding, earlier, total) { gain >= 1 }
+  }
+
+  if totals.size > 0 {
+    news_adds_a_bar(hiding, earlier, move, totals[..totals.size - 1])
+  }
+}

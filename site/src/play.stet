@@ -102,8 +102,8 @@ pub fn ask(total: Int) {
 }
 
 pub fn guess() {
-  carved = @trial.finished() else return
-  saved.change(@id, it => it.record(:guess(carved)))
+  shown = @trial
+  saved.change(@id, it => it.guess(shown))
 }
 
 pub fn edit_bench(change: Edit) {

@@ -2,7 +2,7 @@
 import json { Json }
 import ./bench { Bench }
 import ./cup { Cup }
-import ./dice { Dice }
+import ./dice { Dice, roll_alike }
 import ./game { Game, Miss }
 import ./par
 import ./rulebook
@@ -14,8 +14,27 @@ pub Move is Json
 pub data Progress { moves: List<Move> = [], bench: Bench? = none }
 pub Progress is Json
 
+// A move that repeats the last one isn't kept, since it would change nothing.
 pub fn Progress.record(edit self, take move: Move) {
+  claim counts_as(@moves, old @moves, move) and @bench == old @bench
+
   if @moves.last() != move { @moves.push(move) }
+}
+
+// It does nothing while any face is blank.
+pub fn Progress.guess(edit self, trial: Bench) {
+  claim @bench == old @bench
+  claim if trial.finished() is some(set) {
+    trial.shows(set) and counts_as(@moves, old @moves, :guess(set))
+  } else {
+    @moves == old @moves
+  }
+
+  if trial.finished() is some(set) { @record(:guess(set)) }
+}
+
+pub spec fn counts_as(kept: [Move], earlier: [Move], move: Move) -> Bool {
+  kept == earlier + [move] or (kept == earlier and earlier.last() == move)
 }
 
 // What the dice maker had to say to the latest move.
@@ -57,6 +76,32 @@ pub spec fn follows_rulebook(played: Game, hiding: Cup, moves: [Move]) -> Bool {
       not hiding.clues().allows(total)
         or played.is_uncovered(total) == rulebook.is_known(hiding, moves, total)
     }
+}
+
+// Whatever `record` kept is replayed as all the earlier moves, and then the new one.
+pub proof fn no_move_is_lost(hiding: Cup, kept: [Move], earlier: [Move], move: Move) {
+  require counts_as(kept, earlier, move)
+
+  claim if replay(hiding, kept) returns (played, reply) {
+    follows_rulebook(played, hiding, earlier + [move])
+      and rulebook.is_true_reply(reply, hiding, earlier + [move])
+  }
+}
+
+// The whole way from the bench to the verdict. The dice that the bench shows win exactly when they
+// roll like the hidden ones, and they're the ones that the ending calls yours.
+pub fn the_bench_is_judged(hiding: Cup, so_far: Progress, trial: Bench) -> ProofOnly<Bool> {
+  claim result
+
+  set = trial.finished() else return proof_only(true)
+  var after = copy so_far
+  after.guess(trial)
+  (played, _) = replay(hiding, after.moves)
+  proof_only(
+    rulebook.is_won(hiding, so_far.moves)
+      or (trial.shows(set)
+        and played.winner == if roll_alike(set, hiding.dice) { some(set) } else { none })
+  )
 }
 
 pub type Standing = untouched | begun | solved(stars: Int)

@@ -1,6 +1,7 @@
 import icons { Icon }
 import widgets/dialog
 import ./play
+import ./saved
 import ./views/bench_view { BenchView }
 import ./views/chart_view { ChartView }
 import ./views/cup_view { CupView }
@@ -9,6 +10,12 @@ import ./views/help { Help }
 import ./views/shelf_view { ShelfView }
 import ./views/sums_view { SumsView }
 import ./words
+
+// "Play it again" erases nothing until the player has said yes.
+claim before play.start_over() { dialog.confirm returned true }
+
+// Only saved.stet writes to the browser's storage.
+claim never uses Storage.set except [saved.change]
 
 view Page() {
   var shows_shelf = false

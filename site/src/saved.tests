@@ -1,5 +1,5 @@
 import test_tabs { BrowserTab, css, open_blank_tab, open_tab, wait }
-import ./player { carve, hidden_row, sets, tally, uncover_all, your_row }
+import ./player { carve, hidden_row, sets, speech, tally, uncover_all, your_row }
 import ./rules/shelf
 
 with test_tabs
@@ -38,6 +38,17 @@ test "a bad address or a damaged save gives the first cup" {
   tab.store(:local, "dice-under-the-cup", each("nonsense", `{"cups":{"1":{"bench":{"dice":[]}}}}`))
   tab.reload()
   expect your_row(tab) == "1 0 0 0 0 0 0"
+}
+
+// The one die has the first cup's chart, and the seventy have more combinations than fit in an Int.
+test "a saved guess that no bench could have made is passed over, and the other moves stand" {
+  guessed = each("[[2,3,4,5,5,7]]", "[]", "[[],[]]", "[{List.filled(70, "[1,1]").join(",")}]")
+  tab = open_tab("/")
+  save = `{"cups":{"1":{"moves":[{"ask":5},{"guess":DICE}]}}}`.replace("DICE", guessed)
+  tab.store(:local, "dice-under-the-cup", save)
+  tab.reload()
+  expect speech(tab) == "My dice make 5 in exactly 2 ways."
+  expect hidden_row(tab) == "? ? ? 2 ? ? ?" and tally(tab) == "1 coin spent · par is 5"
 }
 
 test "the game can be played when nothing can be saved" {

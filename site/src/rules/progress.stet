@@ -2,7 +2,7 @@
 import json { Json }
 import ./bench { Bench }
 import ./cup { Cup }
-import ./dice { Dice, roll_alike }
+import ./dice { Dice, is_carvable, roll_alike }
 import ./game { Game, Miss }
 import ./par
 import ./rulebook
@@ -57,6 +57,8 @@ pub fn replay(hiding: Cup, moves: [Move]) -> (Game, Reply) {
         // Only a total that's off the chart is still covered, and the dice can't make that.
         reply = :count(total, played.bar(total) else 0)
       }
+      // Only a damaged save has such a guess.
+      :guess(carved) if not is_carvable(carved) => continue
       :guess(carved) => reply = match played.guess(carved) {
         :won => :win
         :missed(miss) => :miss(miss)
@@ -70,7 +72,7 @@ pub fn replay(hiding: Cup, moves: [Move]) -> (Game, Reply) {
 pub spec fn follows_rulebook(played: Game, hiding: Cup, moves: [Move]) -> Bool {
   played.hides(hiding)
     and played.is_won() == rulebook.is_won(hiding, moves)
-    and (if played.winner is some(carved) { moves.has(:guess(carved)) })
+    and (if played.winner is some(carved) { moves.has(:guess(carved)) and is_carvable(carved) })
     and played.coins_spent() == rulebook.bill(hiding, moves)
     and every total: Int {
       not hiding.clues().allows(total)

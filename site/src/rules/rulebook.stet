@@ -1,11 +1,11 @@
 // What a list of moves comes to, said as plainly as possible and without a Game. The page never
 // runs this. `progress.replay` is proved to agree with it.
 import ./cup { Cup }
-import ./dice { Die, roll_alike, ways }
+import ./dice { Die, is_carvable, roll_alike, ways }
 import ./progress { Move, Reply }
 
 pub spec fn wins(hiding: Cup, move: Move) -> Bool {
-  move is :guess(carved) and roll_alike(carved, hiding.dice)
+  move is :guess(carved) and is_carvable(carved) and roll_alike(carved, hiding.dice)
 }
 
 pub spec fn is_won(hiding: Cup, moves: [Move]) -> Bool {
@@ -20,7 +20,7 @@ pub spec fn agree_below(a: [Die], b: [Die], total: Int) -> Bool {
 pub spec fn tells(hiding: Cup, move: Move, total: Int) -> Bool {
   match move {
     :ask(asked) => asked == total
-    :guess(carved) => agree_below(carved, hiding.dice, total)
+    :guess(carved) => is_carvable(carved) and agree_below(carved, hiding.dice, total)
   }
 }
 
@@ -52,6 +52,8 @@ pub spec fn is_true_reply(reply: Reply, hiding: Cup, moves: [Move]) -> Bool {
   match last {
     :ask(asked) =>
       reply is :count(total, count) and total == asked and count == ways(hiding.dice, asked)
+    :guess(carved) if not is_carvable(carved) =>
+      is_true_reply(reply, hiding, moves[..moves.size - 1])
     :guess(carved) => reply is :miss(miss)
       and miss.hidden == ways(hiding.dice, miss.total)
       and miss.yours == ways(carved, miss.total)

@@ -1,4 +1,5 @@
 // What dice are, and what it means for them to make a total.
+part proofs/dice
 
 pub const min_dice = 2
 pub const max_dice = 3
@@ -68,9 +69,43 @@ pub fn is_ordinary(die: Die) -> Bool {
   Set.of(die).size == die.size and die.all(face => face <= die.size)
 }
 
+// Whether two sets differ only in the order of their dice, and of each die's faces.
+pub spec fn are_same(a: [Die], b: [Die]) -> Bool {
+  is_permutation(a.map(die => die.sorted()), b.map(die => die.sorted()))
+}
+
 // Sets that differ only in the order of their dice or faces come out equal.
 pub fn in_order(dice: [Die]) -> Dice {
-  dice.map(die => die.sorted()).sorted_by(die => (die.size, die[..]))
+  claim is_in_order(result) and are_same(result, dice)
+  claim roll_alike(result, dice)
+
+  set = dice.map(die => die.sorted()).sorted_by(die => (die.size, die[..]))
+  spec faces_sorted = dice.map(die => die.sorted())
+  prove every die in faces_sorted { die.sorted() == die }
+  prove every die in set { die.sorted() == die }
+  prove set.map(die => die.sorted()) == set
+  prove every total: Int { ways(set, total) == ways(dice, total) } by {
+    order_of_faces_is_ignored(faces_sorted, dice, total)
+    order_of_dice_is_ignored(set, faces_sorted, total)
+  }
+
+  set
+}
+
+// Whether the faces rise, and the dice go from the smallest to the largest.
+pub spec fn is_in_order(dice: [Die]) -> Bool {
+  dice.map(die => die.sorted()) == dice and dice.sorted((a, b) => comes_before(a, b))
+}
+
+spec fn comes_before(a: Die, b: Die) -> Bool { a.size < b.size or (a.size == b.size and a < b) }
+
+// So once two sets are in order, `==` tells whether they're the same dice.
+pub proof fn order_tells_sets_apart(a: [Die], b: [Die]) {
+  require is_in_order(a) and is_in_order(b)
+
+  claim (a == b) == are_same(a, b)
+
+  if are_same(a, b) { permutation_sorted(a, b, (x, y) => comes_before(x, y)) }
 }
 
 expect combinations([[1, 1], [1, 2, 5], [1, 3]]) == 12

@@ -103,6 +103,7 @@ spec fn comes_before(a: Die, b: Die) -> Bool { a.size < b.size or (a.size == b.s
 pub proof fn order_tells_sets_apart(a: [Die], b: [Die]) {
   require is_in_order(a) and is_in_order(b)
 
+  about are_same(a, b)
   claim (a == b) == are_same(a, b)
 
   if are_same(a, b) { permutation_sorted(a, b, (x, y) => comes_before(x, y)) }

@@ -2,18 +2,26 @@
 import ./chart { Chart }
 import ./cup { Clues, Cup }
 import ./dice {
-  Dice, Die, combinations, in_order, max_face, max_sides, min_sides, roll_alike, shape,
+  Dice, Die, are_same, combinations, in_order, is_in_order, max_face, max_sides, min_sides,
+  roll_alike, shape,
 }
 import ./search
 
 // Those with the same shape as the cup's dice come first, since they're the most surprising.
 pub fn find(hiding: Cup) -> List<Dice> {
   claim every twin in result { roll_alike(twin, hiding.dice) }
+  claim every twin in result { is_in_order(twin) and not are_same(twin, hiding.dice) }
+  claim every later in 0..result.size {
+    every earlier in 0..later { result[earlier] != result[later] }
+  }
 
   // The search only proposes. Nothing is called a twin until its whole chart has been compared.
-  target = Chart.of(hiding.dice)
+  (own, target) = (in_order(hiding.dice), Chart.of(hiding.dice))
   var found = List<Dice>()
-  for set in candidates(hiding) {
+  for proposed in candidates(hiding) {
+    set = in_order(proposed)
+    proof dice.order_tells_sets_apart(set, own)
+    if set == own or found.has(set) { continue }
     if target.first_difference(Chart.of(set)) is none { found.push(set) }
   }
 
@@ -27,12 +35,12 @@ fn candidates(hiding: Cup) -> List<Dice> {
   for sides in shapes(own.size, combinations(own), min_sides).reversed() {
     search.explore(target, Clues { sides, top: max_face }, (set, so_far) => {
       if not so_far.fits_under(target) { return false }
-      if shape(set) == sides and not found.has(in_order(set)) { found.push(in_order(set)) }
+      if shape(set) == sides { found.push(set) }
       true
     })
   }
 
-  found.filter(set => set != own).sorted_by(set => shape(set) != shape(own))
+  found.sorted_by(set => shape(set) != shape(own))
 }
 
 // The ways for `count` dice, each with at least `least` sides, to have this many combinations.

@@ -1,5 +1,8 @@
 // Lists dice by brute force, to check the searches against.
+import ./cup { Cup }
 import ./dice { Dice, Die, Face }
+import ./maker { Grade }
+import ./shelf
 
 // Every set of this shape in which each die has a 1, and no face above `top`.
 pub fn every_set(sides: [Int], top: Face) -> List<Dice> {
@@ -30,4 +33,10 @@ pub fn rolls(set: [Die]) -> List<Int> {
   }
 
   totals.sorted()
+}
+
+// The whole shelf, and some cups of each grade.
+pub fn real_cups() -> List<Cup> {
+  shelf.puzzles.map(puzzle => puzzle.cup)
+    + Grade.all.flat_map(grade => List.filled_by(40, seed => maker.make(grade, seed)))
 }

@@ -22,6 +22,9 @@ pub fn CupId.parse(code: Str) -> CupId? {
   :fresh(try Grade.from_name(grade), try seed.to_int())
 }
 
+// So a link opens the cup that it was made for, and no two cups share a saved game.
+pub proof fn code_reads_back(id: CupId) { claim CupId.parse(id.code()) == id }
+
 pub fn CupId.puzzle(self) -> Puzzle {
   match self {
     :shelved(number) => shelf.puzzles[number - 1]

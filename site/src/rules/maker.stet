@@ -18,6 +18,9 @@ pub fn Grade.sides(self) -> List<Int> {
 }
 
 pub fn make(grade: Grade, seed: Int) -> Cup {
+  claim result.clues().sides == grade.sides() and result.top == grade.top
+  claim every die in result.dice { not is_ordinary(die) }
+
   var rng = random.new(seed)
   is_layered = rng.chance(0.6)
   Cup {

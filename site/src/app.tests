@@ -1,4 +1,4 @@
-import test_tabs { css, open_tab, wait }
+import test_tabs { BrowserTab, css, open_tab, wait }
 import ./player { carve, hidden_row, sets, speech, sums, tally, your_row }
 
 with test_tabs
@@ -51,6 +51,32 @@ test "both charts shrink for a tall bar, but only once it's uncovered" {
   tab.click("Ask about 7")
   expect tab.attribute(css("#total-2 .outline"), "height") == "12.5%"
   expect tab.attribute(css("#total-7 .block:nth-child(6)"), "y") == "25%"
+}
+
+// These hide 1 1 3 6 / 1 3 6 7 and 1 2 6 7 / 1 1 2 3. They have the same par, and the same bars at
+// 2 and at 14, but not at 3.
+test "two cups look alike for as long as their answers are alike" {
+  tabs = [open_tab("/?cup=apprentice-0"), open_tab("/?cup=apprentice-7", browser: "phone")]
+  expect looks(tabs[0]) == looks(tabs[1])
+  for tab in tabs {
+    tab.click("Ask about 14")
+    carve(tab, [2, 2, 2, 2, 3, 7])
+    tab.click("Guess these dice")
+    tab.hover("Ask about 3")
+  }
+
+  expect looks(tabs[0]) == looks(tabs[1])
+  for tab in tabs { tab.click("Ask about 3") }
+  expect looks(tabs[0]) != looks(tabs[1])
+}
+
+// All that shows apart from the cup's number, and the shapes and colors that hold no text.
+fn looks(tab: BrowserTab) -> (Text, List<Int>, Text?) {
+  (
+    tab.screen().replace(tab.address(), "").replace(tab.texts(css("hgroup .eyebrow"))[0], ""),
+    [".block", ".found", ".over", ".short", ".agrees", ".too-many"].map(it => tab.count(css(it))),
+    tab.attribute(css("#total-2 .outline"), "height"),
+  )
 }
 
 test "a face can be carved again or erased, and Undo takes back even Clear" {

@@ -1,0 +1,178 @@
+// No claim says what the page hands to the rules, or what it draws. So these tests play on the
+// page, and compare what it shows with a model that shares no code with the rules.
+import test_tabs { BrowserTab, css, open_tab }
+import ./player { hidden_row, speech, tally, your_row }
+
+with test_tabs
+
+type Numbers = List<List<Int>>
+
+data Model {
+  hidden: Numbers,
+  top: Int,
+  known: Set<Int> = Set(),
+  coins: Int = 0,
+  is_won: Bool = false,
+  reply: Text = "",
+  guessed: Numbers? = none,
+}
+
+fn totals(set: Numbers) -> List<Int> {
+  var found: List<Int> = [0]
+  for die in set {
+    found = found.flat_map(total => die.map(face => total + face))
+  }
+
+  found
+}
+
+fn count(set: Numbers, total: Int) -> Int { totals(set).count(other => other == total) }
+
+fn Model.columns(self) -> List<Int> {
+  List.filled_by(@hidden.size * (@top - 1) + 1, i => @hidden.size + i)
+}
+
+fn Model.uncover(edit self, bars: [Int], price: Int) {
+  if bars.any(total => not @known.has(total)) { @coins += price }
+  for total in bars { @known.add(total) }
+}
+
+fn Model.ask(edit self, total: Int) {
+  if @is_won { return }
+  @uncover([total], 1)
+  @reply = match count(@hidden, total) {
+    0 => "There's no way at all for my dice to make {total}."
+    ways => "My dice make {total} in exactly {ways.with_noun("way", "ways")}."
+  }
+}
+
+fn Model.guess(edit self, set: Numbers) {
+  @guessed = set
+  for total in 0..=72 {
+    (hers, yours) = (count(@hidden, total), count(set, total))
+    if hers == yours { continue }
+    @uncover(@columns().filter(column => column <= total), 2)
+    @reply = "No. Our charts first disagree at {total}, where my dice have {hers.with_noun("way", "ways")} and your guess had {yours}."
+    return
+  }
+
+  @uncover(@columns(), 0)
+  @is_won = true
+}
+
+fn Model.expect_on(self, tab: BrowserTab) {
+  bars = @columns().map(total => if @known.has(total) { "{count(@hidden, total)}" } else { "?" })
+  expect hidden_row(tab) == bars.join(" ")
+  expect tab.count(css(".block")) == totals(@hidden).count(total => @known.has(total))
+  expect tally(tab).starts_with("{@coins.with_noun("coin", "coins")} spent ")
+  expect tab.count(css(".coin.spent")) == @coins
+  expect tab.count(css(".found")) == if @is_won { @hidden.sum(die => die.size) } else { 0 }
+  expect @is_won or @reply == "" or speech(tab) == @reply
+  set = @guessed else return
+  expect your_row(tab) == @columns().map(total => "{count(set, total)}").join(" ")
+  expect tab.texts(css(".sum")).sorted() == totals(set).map(total => "{total}").sorted()
+}
+
+// Reshapes the bench as `set`, and carves each face that differs.
+fn carve_set(tab: BrowserTab, set: Numbers) {
+  if tab.count(css(".bench .die")) < set.size { tab.click("Add a die") }
+  if tab.count(css(".bench .die")) > set.size { tab.click("Remove a die") }
+  for die, faces in set {
+    buttons = css(".bench [id^=face-{die}-]")
+    while tab.count(buttons) < faces.size { tab.click("Add a face to die {die + 1}") }
+    while tab.count(buttons) > faces.size { tab.click("Take a face off die {die + 1}") }
+    for side, face in faces {
+      if tab.is_visible("Die {die + 1}, face {side + 1}: {face}") { continue }
+      tab.click(css("#face-{die}-{side}"))
+      tab.press("{face}")
+    }
+  }
+}
+
+type Digit = Int where 1 <= it <= 9
+
+// Dice that are picked freely go wrong at once, so most of these are close to the hidden ones.
+type Trial = exact | recut(die: u8, side: u8, Digit) | extra_face(die: u8, Digit) | other_die(Digit)
+type Step = ask(column: u8) | guess(Trial) | guess_again | reload | change_tab | change_cup
+type Steps = List<Step> where it.size <= 6
+
+fn Trial.of(self, hidden: Numbers) -> Numbers {
+  var set = copy hidden
+  match self {
+    :exact => set.reverse()
+    :recut(die, side, face) => {
+      edit faces = set[Int(die) % hidden.size]
+      faces[Int(side) % faces.size] = face
+    }
+    :extra_face(die, face) => set[Int(die) % hidden.size].push(face)
+    :other_die(face) => if set.size == 3 { set.truncate(2) } else { set.push([1, face]) }
+  }
+
+  set
+}
+
+fn play_out(steps: [Step]) {
+  codes = ["7", "2"]
+  var games = [
+    Model { hidden: [[1, 4], [1, 2, 2], [1, 3, 5]], top: 5 },
+    Model { hidden: [[1, 2, 2], [1, 4, 4]], top: 5 },
+  ]
+
+  var cup = 0, active = 0
+  tabs = [open_tab("/?cup=7"), open_tab("/?cup=7")]
+  for step in steps {
+    tab = tabs[active]
+    match step {
+      :ask(column) => {
+        columns = games[cup].columns()
+        total = columns[Int(column) % columns.size]
+        tab.click(css("#total-{total}"))
+        games[cup].ask(total)
+      }
+      :guess(trial) => if not games[cup].is_won {
+        set = trial.of(games[cup].hidden)
+        carve_set(tab, set)
+        tab.click("Guess these dice")
+        games[cup].guess(set)
+      }
+      :guess_again => if not games[cup].is_won and games[cup].guessed is some(set) {
+        tab.click("Guess these dice")
+        games[cup].guess(set)
+      }
+      :reload => tab.reload()
+      :change_tab => active = 1 - active
+      :change_cup => {
+        cup = 1 - cup
+        for either in tabs { either.visit("/?cup={codes[cup]}") }
+      }
+    }
+
+    games[cup].expect_on(tabs[active])
+  }
+}
+
+test "two tabs show what the model does, after any moves" (steps: Steps) {
+  set_time_limit(120s)
+  play_out(steps)
+}
+
+test "two tabs show what the model does, through a game with every kind of move" {
+  set_time_limit(120s)
+  play_out([
+    :guess(:other_die(1)),
+    :ask(3),
+    :guess(:recut(2, 1, 4)),
+    :change_tab,
+    :ask(9),
+    :guess_again,
+    :change_cup,
+    :guess(:other_die(2)),
+    :guess(:extra_face(1, 9)),
+    :reload,
+    :ask(8),
+    :change_cup,
+    :guess(:recut(2, 2, 6)),
+    :guess(:exact),
+    :ask(12),
+  ])
+}

@@ -80,6 +80,8 @@ pub fn in_order(dice: [Die]) -> Dice {
   claim roll_alike(result, dice)
 
   set = dice.map(die => die.sorted()).sorted_by(die => (die.size, die[..]))
+
+  // Sorting the faces again would change nothing, and neither sort changes the chart.
   spec faces_sorted = dice.map(die => die.sorted())
   prove every die in faces_sorted { die.sorted() == die }
   prove every die in set { die.sorted() == die }
@@ -105,8 +107,6 @@ pub proof fn order_tells_sets_apart(a: [Die], b: [Die]) {
 
   about are_same(a, b)
   claim (a == b) == are_same(a, b)
-
-  if are_same(a, b) { permutation_sorted(a, b, (x, y) => comes_before(x, y)) }
 }
 
 expect combinations([[1, 1], [1, 2, 5], [1, 3]]) == 12

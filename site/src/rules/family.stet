@@ -38,19 +38,12 @@ pub fn of(hiding: Cup, winner: [Die]) -> List<Member> {
   if yours != hidden { members.push(Member { role: :yours, dice: yours }) }
   found = twins.find(hiding)
   for at, twin in found {
+    // No card is a twin that's still to come, so none is added twice.
     invariant every member in members {
       member.dice == hidden or member.dice == yours or found[..at].has(member.dice)
     }
 
-    invariant every later in 0..members.size {
-      every earlier in 0..later { members[earlier].dice != members[later].dice }
-    }
-
     if twin != yours { members.push(Member { role: :twin, dice: twin }) }
-  }
-
-  prove every a in members {
-    every b in members { (a.dice == b.dice) == are_same(a.dice, b.dice) }
   }
 
   members

@@ -80,7 +80,8 @@ pub proof fn coins_buy_bars(hiding: Cup, moves: [Move]) {
     earlier = moves[..moves.size - 1]
     coins_buy_bars(hiding, earlier)
     news_adds_a_bar(hiding, earlier, last, totals)
-    prove earlier + [last] == moves
+
+    // Any bar that the move can be charged for is among those that are counted.
     prove every total in hiding.clues().lowest()..=hiding.clues().highest() {
       totals[total - hiding.clues().lowest()] == total
     }

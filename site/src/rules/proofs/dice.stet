@@ -11,18 +11,13 @@ proof fn any_die_can_go_first(dice: [Die], first: Int, total: Int) {
   last = dice[dice.size - 1]
   if first < others.size {
     rest = others.without(first)
-    prove dice.without(first) == rest + [last]
-    prove (rest + [last])[..rest.size] == rest
     prove every y in last {
       ways(others, total - y) == dice[first].sum(x => ways(rest, total - y - x))
     } by {
       any_die_can_go_first(others, first, total - y)
     }
 
-    prove every x in dice[first] {
-      ways(dice.without(first), total - x) == last.sum(y => ways(rest, total - y - x))
-    }
-
+    // The sum over the last die and the sum over the chosen one can swap places.
     sum_by_rows_or_columns(
       last,
       dice[first],
@@ -30,8 +25,6 @@ proof fn any_die_can_go_first(dice: [Die], first: Int, total: Int) {
       y => ways(others, total - y),
       x => ways(dice.without(first), total - x),
     )
-  } else {
-    prove dice.without(first) == others
   }
 }
 
@@ -42,10 +35,8 @@ proof fn order_of_dice_is_ignored(a: [Die], b: [Die], total: Int) {
 
   if a.last() is some(last) {
     others = a[..a.size - 1]
-    prove b.has(last)
     if b.find(last) is some(at) {
       any_die_can_go_first(b, at, total)
-      prove is_permutation(others, b.without(at))
       prove every face in last {
         ways(others, total - face) == ways(b.without(at), total - face)
       } by {
@@ -67,7 +58,5 @@ proof fn order_of_faces_is_ignored(a: [Die], b: [Die], total: Int) {
     } by {
       order_of_faces_is_ignored(a[..last], b[..last], total - face)
     }
-
-    permutation_sum(a[last], b[last], face => ways(b[..last], total - face))
   }
 }

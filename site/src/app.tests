@@ -24,6 +24,14 @@ test "naming a total uncovers its bar, with a block for each way" {
   expect tab.attribute(css("#total-5 .block:nth-child(2)"), "y") == "50%"
 }
 
+test "a screen reader is told both counts" {
+  tab = open_tab("/")
+  carve(tab, [4, 2])
+  tab.click("Ask about 5")
+  expect tab.name_of(css("#total-5")) == "Total 5: the hidden dice have 2 ways"
+  expect tab.attribute(css("#total-5"), "aria-description") == "The dice on top have 1 way"
+}
+
 test "the arrow keys move along the chart without asking" {
   tab = open_tab("/")
   tab.focus("Ask about 2")
@@ -92,6 +100,16 @@ test "a face can be carved again or erased, and Undo takes back even Clear" {
   expect your_row(tab) == "1 0 0 0 0 0 0"
   for _ in 0..2 { tab.click("Undo") }
   expect your_row(tab) == "1 0 1 2 0 1 1"
+}
+
+test "Clear and Undo give back no coin, and cover no bar" {
+  tab = open_tab("/")
+  tab.click("Ask about 5")
+  carve(tab, [2])
+  for button in ["Clear", "Undo", "Undo"] {
+    tab.click(button)
+    expect hidden_row(tab) == "? ? ? 2 ? ? ?" and tally(tab) == "1 coin spent · par is 5"
+  }
 }
 
 test "dice can be carved from the keyboard" {
@@ -168,6 +186,7 @@ test "two dice can first go wrong below the chart of three, which uncovers nothi
   tab = open_tab("/?cup=7")
   tab.click("Remove a die")
   carve(tab, [1, 2, 2])
+  expect tab.is_visible("Your dice can make a total that's off the chart.")
   tab.click("Guess these dice")
   expect speech(tab)
     == "No. Our charts first disagree at 2, where my dice have 0 ways and your guess had 2."
@@ -197,6 +216,23 @@ test "going over par costs a star" {
   expect tab.count(css(".coin.over-par")) == 1
 }
 
+test "failed guesses count against the stars, in the ending and on the shelf" {
+  tab = open_tab("/")
+  for total in [7, 8] { tab.click("Ask about {total}") }
+
+  // The first three go wrong at 3, 4 and 6.
+  for faces in [[4, 3, 4], [4, 2, 4], [2, 3, 4], [3, 2, 4]] {
+    if tab.is_enabled("Clear") { tab.click("Clear") }
+    carve(tab, faces)
+    tab.click("Guess these dice")
+  }
+
+  expect tally(tab) == "8 coins spent · par is 5"
+  expect tab.name_of(css(".ending .stars")) == "1 of 3 stars"
+  tab.click("All cups")
+  expect tab.texts(css(".cup-card .note"))[0] == "d2 + d3 ★☆☆"
+}
+
 test "ordinary dice win against Sicherman's, and the ending shows the whole family" {
   tab = open_tab("/?cup=4")
   carve(tab, [2, 3, 4, 2, 3, 4])
@@ -208,6 +244,9 @@ test "ordinary dice win against Sicherman's, and the ending shows the whole fami
     "Twin: 1 2 / 1 2 3 3 4 4 5 6",
     "Twin: 1 3 / 1 2 2 3 3 4 4 5",
   ]
+
+  // It's her dice that lie under the cup, and the first has 8 pips where the player's has 10.
+  expect tab.count(css(".found .tint-0 circle")) == 8
   expect tab.has_text(css(".twin-count"), "found 2 other twins,")
   expect tab.texts(css(".set[aria-pressed=true] .eyebrow")) == ["Your twin · ordinary dice!"]
   tab.click(css(".set:nth-child(4)"))

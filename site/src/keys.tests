@@ -25,3 +25,40 @@ test "the chart leaves Alt+Left to the browser, for going back" {
   tab.press_in("Ask about 5", "alt+left")
   expect tab.is_focused(css("#total-5"))
 }
+
+// The first cup has seven columns, and its bench has five faces.
+const columns = List.filled_by(7, i => "#total-{i + 2}")
+const faces: List<Text> = ["#face-0-0", "#face-0-1", "#face-1-0", "#face-1-1", "#face-1-2"]
+
+type Row = chart | bench
+type Arrow = left | right
+type Modifier = alt | ctrl | meta
+type Step = focus(u8) | hover(u8) | hover_sum | arrow(Arrow) | shortcut(Modifier, Arrow)
+type Steps = List<Step> where it.size <= 8
+
+test "the focus goes just where it's sent, and is its row's one Tab stop" (row: Row, steps: Steps) {
+  set_time_limit(120s)
+  (controls, group) = if row == :chart { (columns, ".totals") } else { (faces, ".faces") }
+  tab = open_tab("/")
+  var at = 0
+  tab.click(css(controls[at]))
+  for step in steps {
+    match step {
+      :focus(place) => {
+        at = Int(place) % controls.size
+        tab.focus(css(controls[at]))
+      }
+      :hover(place) => tab.hover(css(controls[Int(place) % controls.size]))
+      :hover_sum => tab.hover(css(".sum"))
+      :arrow(arrow) => {
+        tab.press(arrow.name)
+        next = at + if arrow == :left { -1 } else { 1 }
+        at = if row == :chart { next.clamp(0, 6) } else { next.floor_mod(5) }
+      }
+      :shortcut(modifier, arrow) => tab.press("{modifier.name}+{arrow.name}")
+    }
+
+    expect tab.is_focused(css("{controls[at]}[tabindex=\"0\"]"))
+    expect tab.count(css("{group} [tabindex=\"0\"]")) == 1
+  }
+}

@@ -103,6 +103,7 @@ view FaceButton(spot: Spot, face: Face?) {
     aria-pressed={spot == play.spot}
     tabindex={if spot == play.spot { 0 } else { -1 }}
     on.click={play.pick(spot)}
+    on.focus={play.pick(spot)}
   >
     <svg viewBox="0 0 40 40" aria-hidden="true"><FaceArt face={face} die={spot.die}/></svg>
   </button>

@@ -10,10 +10,14 @@ const columns_on_a_phone = 11
 pub view ChartView() {
   live ceiling = columns.ceiling(play.chart)
 
-  // The Tab key stops at just this column, and the arrows reach the rest.
-  live current = play.chart.find_where(column => column.total == play.spotlight) else 0
+  var focused: Int? = none
+
+  // The Tab key stops at just this column, and the arrows reach the rest. The mouse moves the
+  // spotlight too, so that only counts while the focus is off the chart.
+  live current = play.chart.find_where(it => it.total == (@focused else play.spotlight)) else 0
 
   fn step(event: KeyEvent) {
+    if event.ctrl or event.meta or event.alt { return }
     move = list_keys.move_for(event.key, :row) else return
     next = list_keys.item_after(move, @current, play.chart.size, :stop, _ => true) else return
     event.prevent_default()
@@ -31,7 +35,13 @@ pub view ChartView() {
     </div>
     <div class="totals">
       for i, column in play.chart {
-        <ColumnView column={column} ceiling={@ceiling} is_current={i == @current}/>
+        <ColumnView
+          column={column}
+          ceiling={@ceiling}
+          is_current={i == @current}
+          on.focusin={@focused = column.total}
+          on.focusout={@focused = none}
+        />
       }
     </div>
   </div>
@@ -40,7 +50,7 @@ pub view ChartView() {
   }
 }
 
-view ColumnView(column: Column, ceiling: Int, is_current: Bool) {
+view ColumnView(column: Column, ceiling: Int, is_current: Bool, ...button) {
   <button
     type="button"
     id="total-{column.total}"
@@ -53,6 +63,7 @@ view ColumnView(column: Column, ceiling: Int, is_current: Bool) {
     on.click={play.ask(column.total)}
     on.focus={play.point_at(column.total)}
     on.pointerenter={play.point_at(column.total)}
+    ...
   >
     <Bar column={column} ceiling={ceiling}/>
     <span class="total">"{column.total}"</span>

@@ -16,6 +16,10 @@ import ./saved
 var home = saved.last_played() else CupId.shelved(1)
 
 var history = undo.History<Bench>.new()
+
+// The bench as this tab last left it.
+var own_bench: Bench? = none
+
 var picked: Spot? = none
 var picked_relative: Int? = none
 
@@ -66,9 +70,9 @@ fn tidy_table() {
 
 // Undo must never wipe out what another tab has carved.
 task forget_history {
-  restart on saved.outside_changes
+  restart on @trial
 
-  @history.clear()
+  if @own_bench != @trial { @history.clear() }
 }
 
 pub fn fresh_cup(grade: Grade) -> CupId { :fresh(grade, Random.below(1_000_000)) }
@@ -109,15 +113,20 @@ pub fn guess() {
 pub fn edit_bench(change: Edit) {
   var after = @trial
   @history.change(edit after, it => it.apply(change))
-  saved.change(@id, it => it.bench = after)
+  keep_bench(after)
   if change is not :carve(_, _) { @picked = none }
 }
 
 pub fn undo_edit() {
   var before = @trial
   @history.undo(edit before)
-  saved.change(@id, it => it.bench = before)
+  keep_bench(before)
   @picked = none
+}
+
+fn keep_bench(take edited: Bench) {
+  @own_bench = edited
+  saved.change(@id, it => it.bench = edited)
 }
 
 // It moves on to the next blank face, so that a whole set can be carved without stopping.

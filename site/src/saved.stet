@@ -8,10 +8,7 @@ import ./rules/progress { Progress }
 data Saved { cups: Map<Text, Progress> = Map(), last_played: Text = "" }
 Saved is Json
 
-// Goes up whenever another tab has saved something.
-pub var outside_changes = 0
-
-live slot = storage.slot("dice-under-the-cup", Saved {}, on.outside_change: @outside_changes += 1)
+live slot = storage.slot("dice-under-the-cup", Saved {})
 
 pub fn last_played() -> CupId? { CupId.parse(@slot.value.last_played) }
 

@@ -11,10 +11,6 @@ import ./rules/par
 import ./rules/progress { Progress }
 import ./saved
 
-// The cup to show if the address names none. It's fixed as the page opens, so that play in another
-// tab can't swap it.
-var home = saved.last_played() else CupId.shelved(1)
-
 var history = undo.History<Bench>.new()
 
 // The bench as this tab last left it.
@@ -26,7 +22,8 @@ var picked_relative: Int? = none
 // The total that was last pointed at.
 pub var spotlight: Int? = none
 
-pub live id = CupId.parse(router.query("cup") else "") else @home
+live addressed = CupId.parse(router.query("cup") else "")
+pub live id = @addressed else saved.last_played() else CupId.shelved(1)
 pub live puzzle = @id.puzzle()
 pub live par_coins = par.of(@puzzle.cup)
 
@@ -55,6 +52,15 @@ pub live examined = @picked_relative else @relatives.find_where(it => it.role ==
 pub live overlaid = @relatives.get(@examined)?.dice else @trial.carved()
 pub live chart = columns.of(@game, @overlaid)
 
+// Once the address names the cup, it can be shared, and play in another tab can't swap it.
+task complete_address {
+  run while @addressed is none
+
+  router.replace(address_of(@id))
+}
+
+fn address_of(cup: CupId) -> Href { "?cup={cup.code()}" }
+
 task follow_address {
   restart on @id
 
@@ -78,7 +84,7 @@ task forget_history {
 pub fn fresh_cup(grade: Grade) -> CupId { :fresh(grade, Random.below(1_000_000)) }
 
 pub fn open(cup: CupId) {
-  router.push("?cup={cup.code()}")
+  router.push(address_of(cup))
   Window.focus("cup-title")
 }
 

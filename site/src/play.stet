@@ -61,13 +61,10 @@ task complete_address {
 
 fn address_of(cup: CupId) -> Href { "?cup={cup.code()}" }
 
-task follow_address {
-  restart on @id
+// Another tab can win the cup too, or start it over.
+task tidy_table {
+  restart on @id, @game.winner
 
-  tidy_table()
-}
-
-fn tidy_table() {
   @history.clear()
   @picked = none
   @picked_relative = none
@@ -98,7 +95,6 @@ pub fn open_next() {
 
 pub fn start_over() {
   saved.change(@id, it => it = Progress {})
-  tidy_table()
   Window.focus("cup-title")
 }
 

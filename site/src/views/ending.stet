@@ -18,6 +18,7 @@ table label(role: Role) -> Str {
 
 pub view Ending() {
   var shows_all = false
+  var is_offering_replay = false
   live shown = if @shows_all {
     play.relatives.size
   } else {
@@ -26,6 +27,19 @@ pub view Ending() {
 
   live found_twin = play.relatives.any(member => member.role == :yours)
 
+  // A task stops with its view, so the question goes if another tab starts the cup over.
+  task offer_replay {
+    run while @is_offering_replay
+
+    is_sure = await dialog.confirm(
+      "Play this cup again?",
+      detail: "It will hide the same dice, and your stars for it will be erased.",
+      accept: "Cover the dice",
+    )
+    if is_sure { play.start_over() }
+    @is_offering_replay = false
+  }
+
   <section class="panel ending" aria-label="The ending" tabindex="-1">
     <header>
       <h2 id="ending-title" tabindex="-1">
@@ -33,7 +47,7 @@ pub view Ending() {
       </h2>
       <Stars count={par.stars(play.game.coins_spent(), play.par_coins)}/>
       <div class="onward">
-        <button type="button" class="ghost" on.click={await offer_replay()}>"Play it again"</button>
+        <button type="button" class="ghost" on.click={@is_offering_replay = true}>"Play it again"</button>
         <button type="button" class="primary" on.click={play.open_next()}>"Next cup"</button>
       </div>
     </header>
@@ -55,15 +69,6 @@ pub view Ending() {
       </button>
     }
   </section>
-}
-
-fn offer_replay() {
-  is_sure = await dialog.confirm(
-    "Play this cup again?",
-    detail: "It will hide the same dice, and your stars for it will be erased.",
-    accept: "Cover the dice",
-  )
-  if is_sure { play.start_over() }
 }
 
 view SetCard(member: Member, ...button) {

@@ -11,11 +11,11 @@ import ./views/shelf_view { ShelfView }
 import ./views/sums_view { SumsView }
 import ./words
 
-// "Play it again" erases nothing until the player has said yes.
-claim before play.start_over() { dialog.confirm returned true }
+// No game is erased until the player has said yes.
+claim before saved.erase(_) { dialog.confirm returned true }
 
 // Only saved.stet writes to the browser's storage.
-claim never uses Storage.set except [saved.change]
+claim never uses Storage.set except [saved.ask, saved.guess, saved.keep_bench, saved.erase]
 
 view Page() {
   var shows_shelf = false

@@ -8,7 +8,7 @@ import ./rules/dice { Face }
 import ./rules/family
 import ./rules/maker { Grade }
 import ./rules/par
-import ./rules/progress { Progress }
+import ./rules/progress
 import ./saved
 
 var history = undo.History<Bench>.new()
@@ -94,7 +94,7 @@ pub fn open_next() {
 }
 
 pub fn start_over() {
-  saved.change(@id, it => it = Progress {})
+  saved.erase(@id)
   Window.focus("cup-title")
 }
 
@@ -104,13 +104,10 @@ pub fn examine(relative: Int) { @picked_relative = relative }
 
 pub fn ask(total: Int) {
   point_at(total)
-  if not @game.is_won() { saved.change(@id, it => it.record(:ask(total))) }
+  if not @game.is_won() { saved.ask(@id, total) }
 }
 
-pub fn guess() {
-  shown = @trial
-  saved.change(@id, it => it.guess(shown))
-}
+pub fn guess() { saved.guess(@id, @trial) }
 
 pub fn edit_bench(change: Edit) {
   var after = @trial
@@ -128,7 +125,7 @@ pub fn undo_edit() {
 
 fn keep_bench(take edited: Bench) {
   @own_bench = edited
-  saved.change(@id, it => it.bench = edited)
+  saved.keep_bench(@id, edited)
 }
 
 // It moves on to the next blank face, so that a whole set can be carved without stopping.

@@ -1,6 +1,7 @@
 // What the browser keeps between visits.
 import json { Json }
 import storage
+import ./rules/bench { Bench }
 import ./rules/cup_id { CupId }
 import ./rules/progress { Progress }
 
@@ -14,7 +15,13 @@ pub fn last_played() -> CupId? { CupId.parse(@slot.value.last_played) }
 
 pub fn progress_of(id: CupId) -> Progress { @slot.value.cups.get(id.code()) else Progress {} }
 
-pub fn change(id: CupId, make_change: fn(edit Progress)) {
+// Only `erase` takes a move away, and app.stet has a claim about when it's called.
+pub fn ask(id: CupId, total: Int) { change(id, it => it.record(:ask(total))) }
+pub fn guess(id: CupId, trial: Bench) { change(id, it => it.guess(trial)) }
+pub fn keep_bench(id: CupId, trial: Bench) { change(id, it => it.bench = trial) }
+pub fn erase(id: CupId) { change(id, it => it = Progress {}) }
+
+fn change(id: CupId, make_change: fn(edit Progress)) {
   code = id.code()
   @slot.change(all => {
     make_change(edit all.cups.get_or_insert(code, Progress {}))

@@ -51,6 +51,16 @@ test "a saved guess that no bench could have made is passed over, and the other 
   expect hidden_row(tab) == "? ? ? 2 ? ? ?" and tally(tab) == "1 coin spent · par is 5"
 }
 
+test "a face that's out of range in one cup doesn't cost the stars of another" {
+  tab = open_tab("/?cup=2")
+  save =
+    `{"cups":{"1":{"moves":[{"guess":[[1,3],[1,2,4]]}]},"2":{"moves":[{"guess":[[1,25],[1,2]]}]}}}`
+  tab.store(:local, "dice-under-the-cup", save)
+  tab.reload()
+  tab.click("All cups")
+  expect tab.texts(css(".cup-card .note"))[0] == "d2 + d3 ★★★"
+}
+
 test "the game can be played when nothing can be saved" {
   tab = open_tab("/")
   tab.set_storage_full(true)

@@ -61,6 +61,43 @@ test "a face that's out of range in one cup doesn't cost the stars of another" {
   expect tab.texts(css(".cup-card .note"))[0] == "d2 + d3 ★★★"
 }
 
+type Part = a_move | the_bench | another_cup | last_played
+
+// None of these is a move or a bench. The last is a move that a later version might add.
+const junk: List<Text> = [
+  "7",
+  `"x"`,
+  "[]",
+  `{"ask":1e99}`,
+  `{"guess":[[0,1],[1,2]]}`,
+  `{"dice":[[1,2]]}`,
+  `{"moves":{}}`,
+  `{"hint":3}`,
+]
+
+test "damage to a part of the save loses only that part, even after the next move" {
+  set_time_limit(120s)
+  (part, damage) = (each(Part.all), each(junk))
+  save =
+    `{"cups":{"1":{"moves":[{"ask":5},MOVE,{"ask":7}],"bench":BENCH},"3":CUP},"last_played":LAST}`
+      .replace("MOVE", if part == :a_move { damage } else { `{"ask":6}` })
+      .replace("BENCH", if part == :the_bench { damage } else { `{"dice":[[1,3],[1,null,null]]}` })
+      .replace("CUP", if part == :another_cup { damage } else { `{"moves":[{"ask":2}]}` })
+      .replace("LAST", if part == :last_played { damage } else { `"3"` })
+
+  other = open_tab("/?cup=2")
+  other.store(:local, "dice-under-the-cup", save)
+  tab = open_tab("/")
+  expect tab.address() == if part == :last_played { "/?cup=1" } else { "/?cup=3" }
+  other.click("Ask about 3")
+  tab.visit("/?cup=1")
+  tab.reload()
+  expect hidden_row(tab) == if part == :a_move { "? ? ? 2 ? 1 ?" } else { "? ? ? 2 0 1 ?" }
+  expect your_row(tab) == if part == :the_bench { "1 0 0 0 0 0 0" } else { "1 0 1 0 0 0 0" }
+  tab.visit("/?cup=3")
+  expect hidden_row(tab).starts_with(if part == :another_cup { "? ?" } else { "4 ?" })
+}
+
 test "the game can be played when nothing can be saved" {
   tab = open_tab("/")
   tab.set_storage_full(true)

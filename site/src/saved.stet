@@ -3,13 +3,37 @@ import json { Json }
 import storage
 import ./rules/bench { Bench }
 import ./rules/cup_id { CupId }
-import ./rules/progress { Progress }
+import ./rules/progress { Move, Progress }
 
 // Cups are named by their codes.
 data Saved { cups: Map<Text, Progress> = Map(), last_played: Text = "" }
 Saved is Json
 
-live slot = storage.slot("dice-under-the-cup", Saved {})
+live slot = storage.slot("dice-under-the-cup", Saved {}, from_text: read_save)
+
+fn read_save(text: Str) -> Saved? { json.try_decode<Saved>(text) else salvage(text) }
+
+// A move or a bench that can't be read is left out, so that it doesn't cost every other game.
+fn salvage(text: Str) -> Saved? {
+  save = json.parse(text) catch _ { return none }
+  var kept = Saved { last_played: save.at("last_played").as_text() else "" }
+  for cup in try save.at("cups").as_object() {
+    var progress = Progress { bench: readable<Bench>(cup.value.at("bench")) }
+    if cup.value.at("moves").as_list() is some(moves) {
+      for node in moves {
+        if readable<Move>(node) is some(move) { progress.moves.push(move) }
+      }
+    }
+
+    kept.cups[cup.name] = progress
+  }
+
+  kept
+}
+
+fn readable<T: Json + Owned>(node: json.Node) -> T? {
+  node.decode<T>() catch _ { return none }
+}
 
 pub fn last_played() -> CupId? { CupId.parse(@slot.value.last_played) }
 

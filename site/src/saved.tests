@@ -57,6 +57,8 @@ test "a face that's out of range in one cup doesn't cost the stars of another" {
     `{"cups":{"1":{"moves":[{"guess":[[1,3],[1,2,4]]}]},"2":{"moves":[{"guess":[[1,25],[1,2]]}]}}}`
   tab.store(:local, "dice-under-the-cup", save)
   tab.reload()
+  tab.click("Ask about 3")
+  expect tab.stored(:local, "dice-under-the-cup.replaced") == save
   tab.click("All cups")
   expect tab.texts(css(".cup-card .note"))[0] == "d2 + d3 ★★★"
 }

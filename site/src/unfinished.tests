@@ -1,6 +1,7 @@
 // Any game that was begun can be found again under "All cups", without knowing its address.
-import test_tabs { css, open_tab }
-import ./player { hidden_row }
+import test_tabs { BrowserTab, css, open_tab }
+import ./player { carve, hidden_row }
+import ./rules/cup_id { CupId }
 
 with test_tabs
 
@@ -14,4 +15,56 @@ test "a random cup that was left for another can be taken up again" {
   tab.click("All cups")
   tab.click(css(".cup-card .note", text: "No. 5 · begun"))
   expect hidden_row(tab).starts_with("? ? 2 ?")
+}
+
+type Kind = on_shelf | today | yesterday | random
+type Play = looks | asks | carves | wins
+data Visit { kind: Kind, play: Play }
+type Visits = List<Visit> where it.size <= 4
+
+// A test begins on 2027-03-01.
+table code(kind: Kind) -> Str {
+  :on_shelf  => "1"
+  :today     => "2027-03-01"
+  :yesterday => "2027-02-28"
+  :random    => "apprentice-0"
+}
+
+fn win(tab: BrowserTab, kind: Kind) {
+  id = CupId.parse(code(kind)) else panic("it's a cup's code")
+  if tab.is_enabled("Clear") { tab.click("Clear") }
+  for die in id.puzzle().cup.dice { carve(tab, die[1..].map(face => Int(face))) }
+  tab.click("Guess these dice")
+}
+
+test "the cards that say begun lead to just the unfinished games" (visits: Visits) {
+  set_time_limit(120s)
+  tab = open_tab("/")
+  var played = Set<Kind>(), won = Set<Kind>()
+  for visit in visits {
+    tab.visit("/?cup={code(visit.kind)}")
+    if won.has(visit.kind) { continue }
+    match visit.play {
+      :looks => continue
+      :asks => tab.click(css("#total-3"))
+      :carves => tab.click("Carve 2")
+      :wins => {
+        win(tab, visit.kind)
+        won.add(visit.kind)
+      }
+    }
+
+    played.add(visit.kind)
+  }
+
+  tab.click("All cups")
+  var reached = List<Text>()
+  for note in tab.texts(css(".cup-card .note")).filter(note => note.ends_with("begun")) {
+    tab.click(css(".cup-card .note", text: note))
+    reached.push(tab.address())
+    tab.click("All cups")
+  }
+
+  left = Kind.all.filter(kind => played.has(kind) and not won.has(kind))
+  expect reached.sorted() == left.map(kind => "/?cup={code(kind)}").sorted()
 }

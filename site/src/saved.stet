@@ -39,6 +39,16 @@ pub fn last_played() -> CupId? { CupId.parse(@slot.value.last_played) }
 
 pub fn progress_of(id: CupId) -> Progress { @slot.value.cups.get(id.code()) else Progress {} }
 
+// The one that was begun last comes first.
+pub fn unfinished() -> List<CupId> {
+  @slot.value.cups.keys().reversed().filter_map(code => {
+    id = try CupId.parse(code)
+
+    // The page never saves under another spelling, such as "master-05", or reads from one.
+    if id.code() == code and progress_of(id).is_unfinished(id.puzzle().cup) { id } else { none }
+  })
+}
+
 // Only `erase` takes a move away, and app.stet has a claim about when it's called.
 pub fn ask(id: CupId, total: Int) { change(id, it => it.record(:ask(total))) }
 pub fn guess(id: CupId, trial: Bench) { change(id, it => it.guess(trial)) }

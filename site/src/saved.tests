@@ -111,7 +111,7 @@ test "the game can be played when nothing can be saved" {
 
 fn choose(tab: BrowserTab, title: Str) {
   tab.click("All cups")
-  tab.click(css(".cup-card strong", text: title))
+  tab.click(css(".cups:not(#unfinished) strong", text: title))
 }
 
 test "each cup keeps its own game, and the shelf shows how each stands" {

@@ -106,6 +106,13 @@ pub fn the_bench_is_judged(hiding: Cup, so_far: Progress, trial: Bench) -> Proof
   )
 }
 
+// Unlike `standing`, this doesn't work out par, so it's quick enough to ask of every saved game.
+pub fn Progress.is_unfinished(self, hiding: Cup) -> Bool {
+  claim result == (self != Progress {} and not rulebook.is_won(hiding, @moves))
+
+  self != Progress {} and not replay(hiding, @moves).0.is_won()
+}
+
 pub type Standing = untouched | begun | solved(stars: Int)
 
 pub fn Progress.standing(self, hiding: Cup) -> Standing {

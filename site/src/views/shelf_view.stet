@@ -11,6 +11,13 @@ import ./stars { Stars }
 pub view ShelfView(on.choose: CupId) {
   var today = locale.local_date(Clock.now())
 
+  // No other card leads back to a random cup, or to another day's.
+  live left = saved.unfinished().filter(id => match id {
+    :shelved(_) => false
+    :daily(date) => date != @today
+    :fresh(_, _) => true
+  })
+
   <div class="cups">
     for number in 1..=shelf.puzzles.size {
       id = CupId.shelved(ShelfNumber(number))
@@ -30,9 +37,18 @@ pub view ShelfView(on.choose: CupId) {
       </button>
     }
   </div>
+  if not @left.is_empty() {
+    <h3>"Left unfinished"</h3>
+    <div id="unfinished" class="cups">
+      for id in @left key id.code() {
+        <CupCard cup={id} mark="?" detail={id.caption()} on.click={on.choose(id)}/>
+      }
+    </div>
+  }
 }
 
-view CupCard(cup: CupId, mark: Str, ...button) {
+// Without a `detail`, it gives the shape of the dice.
+view CupCard(cup: CupId, mark: Str, detail: Text? = none, ...button) {
   live puzzle = cup.puzzle()
   live standing = saved.progress_of(cup).standing(@puzzle.cup)
 
@@ -43,7 +59,7 @@ view CupCard(cup: CupId, mark: Str, ...button) {
     </svg>
     <strong>{@puzzle.title}</strong>
     <span class="note">
-      {sides_text(@puzzle.cup.clues().sides)}
+      {detail else sides_text(@puzzle.cup.clues().sides)}
       match @standing {
         :untouched => ""
         :begun => " · begun"

@@ -11,8 +11,8 @@ pub data Miss { total: Int, hidden: Int, yours: Int }
 
 pub type Verdict = won | missed(Miss)
 
-// The hidden dice and their chart are private, so the page can only learn of them through `bar`,
-// `revealed` and a Miss.
+// A Game tells of its dice only through `bar`, `revealed` and a Miss. The Cup that it was made from
+// is public, though, so only tests keep a view from showing them.
 pub type Game {
   hidden: Dice,
   chart: Chart,

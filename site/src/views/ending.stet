@@ -47,7 +47,9 @@ pub view Ending() {
       </h2>
       <Stars count={par.stars(play.game.coins_spent(), play.par_coins)}/>
       <div class="onward">
-        <button type="button" class="ghost" on.click={@is_offering_replay = true}>"Play it again"</button>
+        <button type="button" class="ghost" on.click={@is_offering_replay = true}>
+          "Play it again"
+        </button>
         <button type="button" class="primary" on.click={play.open_next()}>"Next cup"</button>
       </div>
     </header>

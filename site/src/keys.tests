@@ -1,6 +1,6 @@
 // A key acts on the control that has the focus, wherever the mouse happens to be.
-import test_tabs { css, open_tab }
-import ./player { hidden_row }
+import test_tabs { css, open_tab, wait }
+import ./player { bench, carve, hidden_row, speech, your_row }
 
 with test_tabs
 
@@ -24,6 +24,42 @@ test "the chart leaves Alt+Left to the browser, for going back" {
   tab = open_tab("/")
   tab.press_in("Ask about 5", "alt+left")
   expect tab.is_focused(css("#total-5"))
+}
+
+test "after a miss, the keys that change a face wait until one has the focus" {
+  tab = open_tab("/")
+  carve(tab, [2, 2, 4])
+  tab.click("Guess these dice")
+  expect speech(tab).starts_with("No. Our charts first disagree at 3,")
+  for key in ["down", "up", "backspace", "delete"] {
+    tab.press(key)
+    expect bench(tab) == "1 2 / 1 2 4" and your_row(tab) == "1 2 1 1 1 0 0"
+    expect tab.is_focused("Guess these dice")
+  }
+
+  tab.press_in("Die 2, face 3: 4", "down")
+  expect bench(tab) == "1 2 / 1 2 3" and your_row(tab) == "1 2 2 1 0 0 0"
+}
+
+test "on a number's button, a digit carves but Backspace doesn't erase" {
+  tab = open_tab("/")
+  tab.click("Carve 3")
+  tab.press("2")
+  expect bench(tab) == "1 3 / 1 2 blank"
+  tab.click("Carve 4")
+  tab.press("backspace")
+  expect bench(tab) == "1 3 / 1 2 4"
+}
+
+test "Down scrolls the page from a button, but not from a face" {
+  tab = open_tab("/")
+  tab.resize(360, 400)
+  (control, scrolls) = each(("Carve 3", true), ("Die 1, face 2: blank", false))
+  tab.focus(control)
+  before = tab.bounding_box(css("h1")).y
+  tab.press("down")
+  wait(1s)
+  expect (tab.bounding_box(css("h1")).y < before) == scrolls
 }
 
 // The first cup has seven columns, and its bench has five faces.

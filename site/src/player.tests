@@ -11,6 +11,15 @@ pub fn carve(tab: BrowserTab, faces: [Int]) {
   for face in faces { tab.click("Carve {face}") }
 }
 
+// The bench's faces, as in "1 3 / 1 2 blank".
+pub fn bench(tab: BrowserTab) -> Text {
+  List.filled_by(tab.count(css(".bench .die")), die => {
+    List.filled_by(tab.count(css("[id^=face-{die}-]")), side => {
+      tab.name_of(css("#face-{die}-{side}")).replace("Die {die + 1}, face {side + 1}: ", "")
+    }).join(" ")
+  }).join(" / ")
+}
+
 // Asks about every total, and returns the answers.
 pub fn uncover_all(tab: BrowserTab) -> Text {
   for total in tab.texts(css(".total")) { tab.click("Ask about {total}") }

@@ -62,6 +62,37 @@ test "Down scrolls the page from a button, but not from a face" {
   expect (tab.bounding_box(css("h1")).y < before) == scrolls
 }
 
+// Tab finds the controls, so that one that's added later is tried too. The last face is the picked
+// one, and so is the faces' one stop.
+test "at every Tab stop, up, down, Backspace and Delete change only a face that has the focus" {
+  set_time_limit(120s)
+  (key, recut) = each(("up", "4"), ("down", "2"), ("backspace", "blank"), ("delete", "blank"))
+  tab = open_tab("/")
+  carve(tab, [2, 4, 3])
+  tab.focus("How to play")
+  var expected = "1 2 / 1 4 3", stops = List<Text>()
+  while tab.count(css(":focus")) == 1 and not stops.has(tab.name_of(css(":focus"))) {
+    if tab.is_focused(css("#face-1-2")) { expected = "1 2 / 1 4 {recut}" }
+    place = tab.name_of(css(":focus"))
+    tab.press(key)
+    expect bench(tab) == expected
+    expect tab.is_focused(css("#face-1-2")) or tab.name_of(css(":focus")) == place
+    stops.push(tab.name_of(css(":focus")))
+    tab.press("tab")
+  }
+
+  expect stops.has("Die 2, face 3: {recut}") and stops.has("Erase this face")
+}
+
+test "digits, left and right reach the faces from any of the bench's buttons" {
+  tab = open_tab("/")
+  carve(tab, [2, 4, 3])
+  (key, face) =
+    each(("7", "Die 2, face 3: 7"), ("left", "Die 2, face 2: 4"), ("right", "Die 1, face 1: 1"))
+  tab.press_in(each("Undo", "Add a face to die 1", "Carve 1", "Guess these dice"), key)
+  expect tab.is_focused(face)
+}
+
 // The first cup has seven columns, and its bench has five faces.
 const columns = List.filled_by(7, i => "#total-{i + 2}")
 const faces: List<Text> = ["#face-0-0", "#face-0-1", "#face-1-0", "#face-1-1", "#face-1-2"]

@@ -9,7 +9,7 @@ import ../words
 import ./faces { FaceArt }
 
 pub view BenchView() {
-  <section class="panel bench" aria-label="Your dice" on.keydown={press(event)}>
+  <section class="panel bench" aria-label="Your dice" on.keydown={press_on_bench(event)}>
     <header>
       <h2>"Carve your dice"</h2>
       <Tools/>
@@ -104,12 +104,27 @@ view FaceButton(spot: Spot, face: Face?) {
     tabindex={if spot == play.spot { 0 } else { -1 }}
     on.click={play.pick(spot)}
     on.focus={play.pick(spot)}
+    on.keydown={press_on_face(event)}
   >
     <svg viewBox="0 0 40 40" aria-hidden="true"><FaceArt face={face} die={spot.die}/></svg>
   </button>
 }
 
-fn press(event: KeyEvent) {
+// On any other control these keys are the browser's, which scrolls with the arrows.
+fn press_on_face(event: KeyEvent) {
+  if event.ctrl or event.meta or event.alt { return }
+
+  match event.key {
+    "ArrowUp" => play.nudge(1)
+    "ArrowDown" => play.nudge(-1)
+    "Backspace" | "Delete" => play.erase()
+    else => return
+  }
+
+  event.prevent_default()
+}
+
+fn press_on_bench(event: KeyEvent) {
   if event.ctrl or event.meta or event.alt { return }
 
   if event.key.to_int() is some(digit) and digit > 0 {
@@ -119,12 +134,7 @@ fn press(event: KeyEvent) {
     next = list_keys.item_after(move, spots.find(play.spot), spots.size, :wrap, _ => true)
     play.pick(spots[next else return])
   } else {
-    match event.key {
-      "ArrowUp" => play.nudge(1)
-      "ArrowDown" => play.nudge(-1)
-      "Backspace" | "Delete" => play.erase()
-      else => return
-    }
+    return
   }
 
   event.prevent_default()

@@ -1,0 +1,41 @@
+// The advice beside the bench.
+import test_tabs { BrowserTab, css, open_tab }
+import ./player { carve, hidden_row, speech, tally }
+
+with test_tabs
+
+const approval = "Nothing that you've uncovered rules these dice out."
+
+fn advice(tab: BrowserTab) -> Text { tab.texts(css(".advice")).join(" ") }
+
+test "dice with too many combinations are warned of, but are judged and charged as usual" {
+  warning = "Your dice have 8 combinations, and the hidden dice have 6. Add or take off faces."
+  tab = open_tab("/")
+  tab.click("Add a face to die 2")
+  expect advice(tab) == warning
+  carve(tab, [3, 2, 4, 4])
+  expect advice(tab) == warning
+  tab.click("Guess these dice")
+  expect speech(tab)
+    == "No. Our charts first disagree at 5, where my dice have 2 ways and your guess had 3."
+  expect tally(tab) == "2 coins spent · par is 5" and hidden_row(tab) == "1 1 1 2 ? ? ?"
+  expect advice(tab) == warning
+  tab.click("Take a face off die 2")
+  expect advice(tab) == approval
+}
+
+test "dice of another shape aren't warned of, once they have as many combinations" {
+  tab = open_tab("/?cup=7")
+  tab.click("Remove a die")
+  expect advice(tab)
+    == "Your dice have 6 combinations, and the hidden dice have 18. Add or take off faces."
+  for _ in 0..4 { tab.click("Add a face to die 1") }
+  expect advice(tab) == "Your dice can make a total that's off the chart."
+  tab.click("Die 1, face 2: blank")
+  carve(tab, [2, 2, 4, 5, 5])
+  tab.click("Die 2, face 1: 1")
+  for face in [2, 4, 6] { tab.press("{face}") }
+  expect advice(tab) == approval
+  tab.click("Guess these dice")
+  expect tab.is_visible("You carved a twin!")
+}

@@ -60,6 +60,24 @@ fn Model.guess(edit self, set: Numbers) {
   @is_won = true
 }
 
+fn Model.advice(self, set: Numbers) -> Text {
+  (yours, hers) = (totals(set).size, totals(@hidden).size)
+  if yours != hers {
+    return "Your dice have {yours} combinations, and the hidden dice have {hers}. Add or take off faces."
+  }
+
+  seen = @columns().filter(total => @known.has(total))
+  if seen.first_where(total => count(set, total) > count(@hidden, total)) is some(total) {
+    "Your dice make {total} in too many ways."
+  } else if seen.first_where(total => count(set, total) < count(@hidden, total)) is some(total) {
+    "Your dice need more ways to make {total}."
+  } else if totals(set).any(total => not @columns().has(total)) {
+    "Your dice can make a total that's off the chart."
+  } else {
+    "Nothing that you've uncovered rules these dice out."
+  }
+}
+
 fn Model.expect_on(self, tab: BrowserTab) {
   bars = @columns().map(total => if @known.has(total) { "{count(@hidden, total)}" } else { "?" })
   expect hidden_row(tab) == bars.join(" ")
@@ -71,6 +89,7 @@ fn Model.expect_on(self, tab: BrowserTab) {
   set = @guessed else return
   expect your_row(tab) == @columns().map(total => "{count(set, total)}").join(" ")
   expect tab.texts(css(".sum")).sorted() == totals(set).map(total => "{total}").sorted()
+  expect @is_won or tab.texts(css(".advice")) == [@advice(set)]
 }
 
 // Reshapes the bench as `set`, and carves each face that differs.

@@ -13,11 +13,15 @@ pub fn carve(tab: BrowserTab, faces: [Int]) {
 
 // The bench's faces, as in "1 3 / 1 2 blank".
 pub fn bench(tab: BrowserTab) -> Text {
-  List.filled_by(tab.count(css(".bench .die")), die => {
-    List.filled_by(tab.count(css("[id^=face-{die}-]")), side => {
-      tab.name_of(css("#face-{die}-{side}")).replace("Die {die + 1}, face {side + 1}: ", "")
-    }).join(" ")
-  }).join(" / ")
+  List
+    .filled_by(tab.count(css(".bench .die")), die => {
+      List
+        .filled_by(tab.count(css("[id^=face-{die}-]")), side => {
+          tab.name_of(css("#face-{die}-{side}")).replace("Die {die + 1}, face {side + 1}: ", "")
+        })
+        .join(" ")
+    })
+    .join(" / ")
 }
 
 // Asks about every total, and returns the answers.

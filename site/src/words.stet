@@ -1,8 +1,7 @@
 // The sentences that the page builds from the game.
-import ./rules/bench { Bench }
-import ./rules/columns { Column }
+import ./rules/advice { Advice }
 import ./rules/cup { Clues }
-import ./rules/dice { combinations, in_order }
+import ./rules/dice { in_order }
 import ./rules/game { Game }
 import ./rules/progress { Reply }
 
@@ -37,26 +36,14 @@ pub fn speech(reply: Reply, played: Game, greeting: Str) -> Text {
   }
 }
 
-// How the trial dice compare with the chart. This is given only what the player can see.
-pub fn advice(trial: Bench, shown: [Column]) -> Text {
-  if shown.first_where(column => column.fit() == :over) is some(column) {
-    return "Your dice make {column.total} in too many ways."
+pub fn advice(given: Advice) -> Text {
+  match given {
+    :too_many_ways(total) => "Your dice make {total} in too many ways."
+    :too_few_ways(total) => "Your dice need more ways to make {total}."
+    :off_the_chart => "Your dice can make a total that's off the chart."
+    :blanks(count) => "{count.with_noun("face is", "faces are")} still blank."
+    :might_win => "Nothing that you've uncovered rules these dice out."
   }
-
-  if shown.first_where(column => column.fit() == :short) is some(column) {
-    return "Your dice need more ways to make {column.total}."
-  }
-
-  if combinations(trial.carved()) > shown.sum(column => column.yours) {
-    return "Your dice can make a total that's off the chart."
-  }
-
-  blanks = trial.blanks().size
-  if blanks > 0 {
-    return "{blanks.with_noun("face is", "faces are")} still blank."
-  }
-
-  "Nothing that you've uncovered rules these dice out."
 }
 
 // `count` leaves out the twin that the player carved, if they did.

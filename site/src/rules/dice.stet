@@ -58,10 +58,18 @@ pub fn is_carvable(dice: [Die]) -> Bool {
 // The number of sides that each die has.
 pub fn shape(dice: [Die]) -> List<Int> { dice.map(die => die.size) }
 
-pub fn combinations(dice: [Die]) -> Int {
-  var product = 1
-  for die in dice { product *= die.size }
-  product
+// How many combinations of faces there are, for dice with these numbers of sides.
+pub fn combinations(sides: [Int]) -> Int {
+  claim result == product(sides)
+
+  var so_far = 1
+  for count in sides { so_far *= count }
+  so_far
+}
+
+pub spec fn product(numbers: [Int]) -> Int {
+  last = numbers.last() else return 1
+  product(numbers[..numbers.size - 1]) * last
 }
 
 // Whether the faces are 1, 2, 3 and so on.
@@ -109,6 +117,6 @@ pub proof fn order_tells_sets_apart(a: [Die], b: [Die]) {
   claim (a == b) == are_same(a, b)
 }
 
-expect combinations([[1, 1], [1, 2, 5], [1, 3]]) == 12
+expect combinations([2, 3, 2]) == 12
 expect in_order([[3, 1, 2], [4, 1], [2, 1]]) == [[1, 2], [1, 4], [1, 2, 3]]
 expect is_ordinary([2, 1, 3]) and not is_ordinary([1, 3, 3]) and not is_ordinary([1, 2, 4])

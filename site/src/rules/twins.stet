@@ -32,7 +32,7 @@ fn candidates(hiding: Cup) -> List<Dice> {
   own = in_order(hiding.dice)
   target = Chart.of(own)
   var found = List<Dice>()
-  for sides in shapes(own.size, combinations(own), min_sides).reversed() {
+  for sides in shapes(own.size, combinations(shape(own)), min_sides).reversed() {
     search.explore(target, Clues { sides, top: max_face }, (set, so_far) => {
       if not so_far.fits_under(target) { return false }
       if shape(set) == sides { found.push(set) }

@@ -2,6 +2,7 @@
 import icons { Icon }
 import widgets/list_keys
 import ../play
+import ../rules/advice
 import ../rules/bench { Edit, Spot }
 import ../rules/dice { Face }
 import ../rules/game { miss_price }
@@ -35,7 +36,9 @@ pub view BenchView() {
     <Punches/>
     <footer>
       <div>
-        <p class="advice" aria-live="polite">{words.advice(play.trial, play.chart)}</p>
+        <p class="advice" aria-live="polite">
+          {words.advice(advice.of(play.trial, play.game.clues, play.chart))}
+        </p>
         <p class="note">
           if play.can_guess {
             "A wrong guess costs {words.coins(miss_price)}."

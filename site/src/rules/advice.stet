@@ -1,0 +1,39 @@
+// How the trial dice compare with what's known of the hidden ones.
+import ./bench { Bench }
+import ./columns { Column }
+import ./cup { Clues }
+import ./dice { combinations, shape }
+
+pub type Advice =
+  | too_many_ways(total: Int)
+  | too_few_ways(total: Int)
+  | off_the_chart
+  | blanks(count: Int)
+  | might_win
+
+// This is given only what the player can see.
+pub fn of(trial: Bench, clues: Clues, shown: [Column]) -> Advice {
+  spec yours = dice.product(trial.dice.map(die => die.size))
+  spec hidden = dice.product(clues.sides)
+
+  // No dice are approved that the clues or an uncovered bar rule out.
+  claim if result == :might_win {
+    yours == hidden
+      and every column in shown { column.hidden is none or column.hidden == column.yours }
+  }
+
+  if shown.first_where(column => column.fit() == :over) is some(column) {
+    return :too_many_ways(column.total)
+  }
+
+  if shown.first_where(column => column.fit() == :short) is some(column) {
+    return :too_few_ways(column.total)
+  }
+
+  if combinations(shape(trial.carved())) > shown.sum(column => column.yours) {
+    return :off_the_chart
+  }
+
+  blanks = trial.blanks().size
+  if blanks > 0 { :blanks(blanks) } else { :might_win }
+}

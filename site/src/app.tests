@@ -186,7 +186,8 @@ test "two dice can first go wrong below the chart of three, which uncovers nothi
   tab = open_tab("/?cup=7")
   tab.click("Remove a die")
   carve(tab, [1, 2, 2])
-  expect tab.is_visible("Your dice can make a total that's off the chart.")
+  expect tab.texts(css(".advice"))
+    == ["Your dice have 6 combinations, and the hidden dice have 18. Add or take off faces."]
   tab.click("Guess these dice")
   expect speech(tab)
     == "No. Our charts first disagree at 2, where my dice have 0 ways and your guess had 2."

@@ -38,6 +38,7 @@ pub fn speech(reply: Reply, played: Game, greeting: Str) -> Text {
 
 pub fn advice(given: Advice) -> Text {
   match given {
+    :wrong_combinations(yours, hidden) => "Your dice have {yours} combinations, and the hidden dice have {hidden}. Add or take off faces."
     :too_many_ways(total) => "Your dice make {total} in too many ways."
     :too_few_ways(total) => "Your dice need more ways to make {total}."
     :off_the_chart => "Your dice can make a total that's off the chart."

@@ -5,6 +5,7 @@ import ./cup { Clues }
 import ./dice { combinations, shape }
 
 pub type Advice =
+  | wrong_combinations(yours: Int, hidden: Int)
   | too_many_ways(total: Int)
   | too_few_ways(total: Int)
   | off_the_chart
@@ -21,6 +22,13 @@ pub fn of(trial: Bench, clues: Clues, shown: [Column]) -> Advice {
     yours == hidden
       and every column in shown { column.hidden is none or column.hidden == column.yours }
   }
+
+  // The warning about combinations comes ahead of any other, and counts the blank faces too.
+  claim (result is :wrong_combinations(_, _)) == (yours != hidden)
+  claim if result is :wrong_combinations(a, b) { a == yours and b == hidden }
+
+  (on_bench, in_cup) = (combinations(trial.dice.map(die => die.size)), combinations(clues.sides))
+  if on_bench != in_cup { return :wrong_combinations(on_bench, in_cup) }
 
   if shown.first_where(column => column.fit() == :over) is some(column) {
     return :too_many_ways(column.total)

@@ -1,8 +1,9 @@
 // How the trial dice compare with what's known of the hidden ones.
 import ./bench { Bench }
 import ./columns { Column }
-import ./cup { Clues }
-import ./dice { combinations, shape }
+import ./cup { Clues, Cup }
+import ./dice { combinations, roll_alike, shape }
+import ./game { Game }
 
 pub type Advice =
   | wrong_combinations(yours: Int, hidden: Int)
@@ -44,4 +45,25 @@ pub fn of(trial: Bench, clues: Clues, shown: [Column]) -> Advice {
 
   blanks = trial.blanks().size
   if blanks > 0 { :blanks(blanks) } else { :might_win }
+}
+
+// Dice that would win are always approved, whatever their shape and whatever is uncovered.
+pub proof fn winners_are_approved(hiding: Cup, played: Game, trial: Bench) {
+  require played.hides(hiding)
+
+  claim if trial.finished() is some(set) and roll_alike(set, hiding.dice) {
+    of(trial, played.clues, columns.of(played, trial.carved())) == :might_win
+  }
+
+  if trial.finished() is some(set) and roll_alike(set, hiding.dice) {
+    // The hidden bars add up to all of the combinations, so none of a winner's is off the chart.
+    dice.twins_have_as_many_combinations(set, hiding.dice)
+    dice.bars_add_up(
+      hiding.dice,
+      hiding.top,
+      hiding.clues().lowest(),
+      hiding.clues().highest() + 1,
+      0,
+    )
+  }
 }

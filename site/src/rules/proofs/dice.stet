@@ -1,4 +1,5 @@
-// Why the order of dice and of faces makes no difference.
+// Why the order of dice and of faces makes no difference, and why a chart fixes the number of
+// combinations.
 part of dice
 
 // `ways` picks a face of the last die first, but any other die would do.
@@ -59,4 +60,55 @@ proof fn order_of_faces_is_ignored(a: [Die], b: [Die], total: Int) {
       order_of_faces_is_ignored(a[..last], b[..last], total - face)
     }
   }
+}
+
+// Each combination is in just one bar. `spent` is what the faces that were already picked come to.
+pub proof fn bars_add_up(dice: [Die], top: Face, from: Int, to: Int, spent: Int) {
+  require every die in dice {
+    every face in die { face <= top }
+  }
+
+  require from <= spent + dice.size and spent + dice.size * top < to
+
+  claim range_list(from, to).sum(total => ways(dice, total - spent))
+    == product(dice.map(die => die.size))
+
+  if dice.last() is some(last) {
+    others = dice[..dice.size - 1]
+    each_face = product(others.map(die => die.size))
+    prove every face in last {
+      range_list(from, to).sum(total => ways(others, total - (spent + face))) == each_face
+    } by {
+      bars_add_up(others, top, from, to, spent + face)
+    }
+
+    sum_by_rows_or_columns(
+      range_list(from, to),
+      last,
+      (total, face) => ways(others, total - (spent + face)),
+      total => ways(dice, total - spent),
+      _ => each_face,
+    )
+  } else {
+    no_dice_have_one_bar(dice, from, to, spent)
+  }
+}
+
+proof fn no_dice_have_one_bar(dice: [Die], from: Int, to: Int, spent: Int) {
+  require dice.is_empty() and from <= to
+  decreases to - from
+
+  claim range_list(from, to).sum(total => ways(dice, total - spent)) == Int(from <= spent < to)
+
+  if from < to { no_dice_have_one_bar(dice, from, to - 1, spent) }
+}
+
+pub proof fn twins_have_as_many_combinations(a: [Die], b: [Die]) {
+  require roll_alike(a, b)
+
+  claim product(a.map(die => die.size)) == product(b.map(die => die.size))
+
+  beyond = max(a.size, b.size) * max_face + 1
+  bars_add_up(a, max_face, 0, beyond, 0)
+  bars_add_up(b, max_face, 0, beyond, 0)
 }

@@ -1,6 +1,6 @@
 // The advice beside the bench.
 import test_tabs { BrowserTab, css, open_tab }
-import ./player { carve, hidden_row, speech, tally }
+import ./player { carve, hidden_row, sets, speech, tally }
 
 with test_tabs
 
@@ -37,5 +37,6 @@ test "dice of another shape aren't warned of, once they have as many combination
   for face in [2, 4, 6] { tab.press("{face}") }
   expect advice(tab) == approval
   tab.click("Guess these dice")
-  expect tab.is_visible("You carved a twin!")
+  expect sets(tab) == ["Under the cup: 1 4 / 1 2 2 / 1 3 5", "Your twin: 2 4 6 / 1 2 2 4 5 5"]
+  expect tab.is_visible("The search found no other twins among sets of three dice.")
 }

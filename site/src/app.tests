@@ -204,7 +204,7 @@ test "the right dice, in any order, lift the cup and uncover the whole chart" {
   expect hidden_row(tab) == "1 1 1 2 0 1 0" and your_row(tab) == hidden_row(tab)
   expect tab.count(css(".found")) == 5 and tab.count(css(".found circle")) == 11
   expect sets(tab) == ["Under the cup: 1 3 / 1 2 4"]
-  expect tab.is_visible("The search found no twins for this set.")
+  expect tab.is_visible("The search found no twins among sets of two dice.")
   expect tab.texts(css(".ending .stars")) == ["★★★"]
 }
 
@@ -248,7 +248,9 @@ test "ordinary dice win against Sicherman's, and the ending shows the whole fami
 
   // It's her dice that lie under the cup, and the first has 8 pips where the player's has 10.
   expect tab.count(css(".found .tint-0 circle")) == 8
-  expect tab.has_text(css(".twin-count"), "found 2 other twins,")
+  expect tab.texts(css(".twin-count")) == [
+    "The search found 2 other twins among sets of two dice, with different faces and the very same chart. Pick a set to lay it on top.",
+  ]
   expect tab.texts(css(".set[aria-pressed=true] .eyebrow")) == ["Your twin · ordinary dice!"]
   tab.click(css(".set:nth-child(4)"))
   expect sums(tab) == "2 3 3 4 4 5 5 6 4 5 5 6 6 7 7 8"
@@ -272,14 +274,15 @@ test "two dice can win against three, with no 1 and a face above the clue's limi
   for face in [2, 4, 6, 5, 7, 9, 2, 2] { tab.press("{face}") }
   tab.click("Guess these dice")
   expect sets(tab) == ["Under the cup: 1 4 / 1 2 2 / 1 3 5", "Your twin: 1 2 2 / 2 4 5 6 7 9"]
-  expect tab.is_visible("The search found no other twins for this set.")
+  expect tab.is_visible("The search found no other twins among sets of three dice.")
 }
 
 test "a long list of twins is folded at first" {
   tab = open_tab("/?cup=9")
   carve(tab, [2, 5, 6, 3, 3, 5, 5, 7])
   tab.click("Guess these dice")
-  expect tab.has_text(css(".twin-count"), "found 10 twins,") and sets(tab).size == 6
+  expect tab.has_text(css(".twin-count"), "found 10 twins among sets of two dice,")
+    and sets(tab).size == 6
   tab.click("Show 5 more")
   expect Set.of(sets(tab)).size == 11
 }

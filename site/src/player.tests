@@ -1,5 +1,7 @@
 // What the page tests do and read, in a player's terms.
-import test_tabs { BrowserTab, css }
+import json
+import test_tabs { BrowserTab, css, open_blank_tab }
+import ./rules/dice { Dice }
 
 pub fn speech(tab: BrowserTab) -> Text { tab.texts(css(".speech")).join(" ") }
 pub fn tally(tab: BrowserTab) -> Text { tab.texts(css(".tally")).join(" ") }
@@ -39,4 +41,13 @@ pub fn sets(tab: BrowserTab) -> List<Text> {
       List.filled_by(tab.count(css(rows)), die => tab.name_of(css("{rows}:nth-child({die + 2})")))
     "{labels[i]}: {faces.join(" / ")}"
   })
+}
+
+// Opens the ending of a cup on the shelf, from a save in which these dice won it.
+pub fn open_ending(cup: Int, winner: Dice) -> BrowserTab {
+  tab = open_blank_tab()
+  save = `{"cups":{"CUP":{"moves":[{"guess":DICE}]}}}`.replace("CUP", "{cup}")
+  tab.store(:local, "dice-under-the-cup", save.replace("DICE", json.encode(winner)))
+  tab.visit("/?cup={cup}")
+  tab
 }

@@ -1,0 +1,27 @@
+// What holds of every cup's ending.
+import test_tabs { css }
+import ./player { open_ending, sets }
+import ./rules/shelf
+import ./rules/twins
+
+with test_tabs
+
+test "the ending counts its twins, and says how many dice they were sought among" {
+  set_time_limit(120s)
+  number = each(1..=shelf.puzzles.size)
+  hiding = shelf.puzzles[number - 1].cup
+  winner = each(hiding.dice, twins.find(hiding).last() else hiding.dice)
+  tab = open_ending(number, winner)
+  if tab.count(css(".ending > button")) > 0 { tab.click(css(".ending > button")) }
+
+  cards = sets(tab).filter(card => card.starts_with("Twin"))
+  expect cards.all(card => card.split('/').list().size == hiding.dice.size)
+  noun = if winner == hiding.dice { "twin" } else { "other twin" }
+  among = if hiding.dice.size == 2 { "among sets of two dice" } else { "among sets of three dice" }
+  rest = "with different faces and the very same chart. Pick a set to lay it on top."
+  expect tab.texts(css(".twin-count"))[0] == match cards.size {
+    0 => "The search found no {noun}s {among}."
+    1 => "The search found 1 {noun} {among}, {rest}"
+    else => "The search found {cards.size} {noun}s {among}, {rest}"
+  }
+}

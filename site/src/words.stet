@@ -47,11 +47,18 @@ pub fn advice(given: Advice) -> Text {
   }
 }
 
-// `count` leaves out the twin that the player carved, if they did.
-pub fn twins(count: Int, carved_one: Bool) -> Text {
+// `count` leaves out the twin that the player carved, if they did. The search tries only sets with
+// as many dice as are hidden.
+pub fn twins(count: Int, carved_one: Bool, clues: Clues) -> Text {
   other = if carved_one { "other " } else { "" }
-  if count == 0 { return "The search found no {other}twins for this set." }
+  among = "among sets of {if clues.sides.size == 2 { "two" } else { "three" }} dice"
+  if count == 0 { return "The search found no {other}twins {among}." }
 
   found = count.with_noun("{other}twin", "{other}twins")
-  "The search found {found}, with different faces and the very same chart. Pick a set to lay it on top."
+  "The search found {found} {among}, with different faces and the very same chart. Pick a set to lay it on top."
 }
+
+expect twins(1, false, Clues { sides: [4, 4], top: 8 }).contains(" 1 twin among sets of two dice,")
+
+expect twins(1, true, Clues { sides: [2, 3, 3], top: 5 })
+  .contains(" 1 other twin among sets of three ")

@@ -26,6 +26,7 @@ pub view Ending() {
   }
 
   live found_twin = play.relatives.any(member => member.role == :yours)
+  live twin_count = play.relatives.count(member => member.role == :twin)
 
   // A task stops with its view, so the question goes if another tab starts the cup over.
   task offer_replay {
@@ -54,7 +55,7 @@ pub view Ending() {
       </div>
     </header>
     <p class="twin-count">
-      {words.twins(play.relatives.count(member => member.role == :twin), @found_twin)}
+      {words.twins(@twin_count, @found_twin, play.game.clues)}
     </p>
     <div class="sets">
       for i in 0..@shown {

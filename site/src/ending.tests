@@ -1,6 +1,6 @@
-// What holds of every cup's ending.
-import test_tabs { css }
-import ./player { open_ending, sets }
+// What an ending says, and where it leaves the focus.
+import test_tabs { css, open_tab }
+import ./player { carve, open_ending, sets }
 import ./rules/shelf
 import ./rules/twins
 
@@ -24,4 +24,15 @@ test "the ending counts its twins, and says how many dice they were sought among
     1 => "The search found 1 {noun} {among}, {rest}"
     else => "The search found {cards.size} {noun}s {among}, {rest}"
   }
+}
+
+test "Show more hands the focus to the first card that it uncovers, and picks nothing" {
+  tab = open_tab("/?cup=9")
+  carve(tab, [2, 5, 6, 3, 3, 5, 5, 7])
+  tab.click("Guess these dice")
+  tab.press_in("Show 5 more", each("enter", "space"))
+  expect sets(tab).size == 11 and tab.is_focused(css(".set:nth-child(7)"))
+  expect tab.texts(css(".set[aria-pressed=true] .eyebrow")) == ["Under the cup"]
+  tab.press("tab")
+  expect tab.is_focused(css(".set:nth-child(8)"))
 }

@@ -1,6 +1,6 @@
 // A key acts on the control that has the focus, wherever the mouse happens to be.
-import test_tabs { css, open_tab, wait }
-import ./player { bench, carve, hidden_row, speech, your_row }
+import test_tabs { BrowserTab, css, open_tab, wait }
+import ./player { bench, carve, hidden_row, open_ending, speech, your_row }
 
 with test_tabs
 
@@ -62,26 +62,37 @@ test "Down scrolls the page from a button, but not from a face" {
   expect (tab.bounding_box(css("h1")).y < before) == scrolls
 }
 
-// Tab finds the controls, so that one that's added later is tried too. The last face is the picked
-// one, and so is the faces' one stop.
+// The labels of the controls that Tab reaches from here, so that one that's added later is tried
+// too.
+fn tab_stops(tab: BrowserTab) -> List<Text> {
+  var stops = List<Text>()
+  while tab.count(css(":focus")) == 1 and not stops.has(tab.name_of(css(":focus"))) {
+    stops.push(tab.name_of(css(":focus")))
+    tab.press("tab")
+  }
+
+  stops
+}
+
+// The last face is the picked one, and so is the faces' one stop.
 test "at every Tab stop, up, down, Backspace and Delete change only a face that has the focus" {
   set_time_limit(120s)
   (key, recut) = each(("up", "4"), ("down", "2"), ("backspace", "blank"), ("delete", "blank"))
   tab = open_tab("/")
   carve(tab, [2, 4, 3])
   tab.focus("How to play")
-  var expected = "1 2 / 1 4 3", stops = List<Text>()
-  while tab.count(css(":focus")) == 1 and not stops.has(tab.name_of(css(":focus"))) {
-    if tab.is_focused(css("#face-1-2")) { expected = "1 2 / 1 4 {recut}" }
-    place = tab.name_of(css(":focus"))
-    tab.press(key)
-    expect bench(tab) == expected
-    expect tab.is_focused(css("#face-1-2")) or tab.name_of(css(":focus")) == place
-    stops.push(tab.name_of(css(":focus")))
-    tab.press("tab")
+  stops = tab_stops(tab)
+  for stop in stops {
+    tab.press_in(stop, key)
+    if stop == "Die 2, face 3: 3" {
+      expect bench(tab) == "1 2 / 1 4 {recut}"
+      tab.press("3")
+    }
+
+    expect bench(tab) == "1 2 / 1 4 3" and tab.is_focused(stop)
   }
 
-  expect stops.has("Die 2, face 3: {recut}") and stops.has("Erase this face")
+  expect stops.has("Die 2, face 3: 3") and stops.has("Erase this face")
 }
 
 test "digits, left and right reach the faces from any of the bench's buttons" {
@@ -91,6 +102,43 @@ test "digits, left and right reach the faces from any of the bench's buttons" {
     each(("7", "Die 2, face 3: 7"), ("left", "Die 2, face 2: 4"), ("right", "Die 1, face 1: 1"))
   tab.press_in(each("Undo", "Add a face to die 1", "Carve 1", "Guess these dice"), key)
   expect tab.is_focused(face)
+}
+
+type Screen = winning_bench | folded_ending | replay_question | shelf | help
+
+fn open_screen(screen: Screen, browser: Str) -> BrowserTab {
+  if screen == :winning_bench {
+    tab = open_tab("/", browser: browser)
+    carve(tab, [3, 2, 4])
+    tab.focus("How to play")
+    return tab
+  }
+
+  tab = open_ending(9, [[1, 2, 5, 6], [1, 3, 3, 5, 5, 7]], browser: browser)
+  match screen {
+    :replay_question => tab.click("Play it again")
+    :shelf => tab.click("All cups")
+    :help => tab.click("How to play")
+    else => tab.focus("How to play")
+  }
+
+  tab
+}
+
+// If a button goes and the focus is just left to fall, Tab starts again from the top of its panel.
+// One that's only disabled keeps its place.
+test "whichever button is pressed, the focus ends up on a button or a heading" {
+  set_time_limit(120s)
+  screen = Screen.all[each(0..Screen.all.size)]
+  stops = tab_stops(open_screen(screen, "survey"))
+  expect not stops.is_empty()
+  for stop in stops {
+    tab = open_screen(screen, stop)
+    tab.press_in(stop, "enter")
+    expect tab.count(css("button:focus, h2:focus")) == 1
+      or (tab.is_visible(stop) and tab.is_disabled(stop))
+    tab.close()
+  }
 }
 
 // The first cup has seven columns, and its bench has five faces.

@@ -44,8 +44,8 @@ pub fn sets(tab: BrowserTab) -> List<Text> {
 }
 
 // Opens the ending of a cup on the shelf, from a save in which these dice won it.
-pub fn open_ending(cup: Int, winner: Dice) -> BrowserTab {
-  tab = open_blank_tab()
+pub fn open_ending(cup: Int, winner: Dice, browser: Str = "tab") -> BrowserTab {
+  tab = open_blank_tab(browser: browser)
   save = `{"cups":{"CUP":{"moves":[{"guess":DICE}]}}}`.replace("CUP", "{cup}")
   tab.store(:local, "dice-under-the-cup", save.replace("DICE", json.encode(winner)))
   tab.visit("/?cup={cup}")

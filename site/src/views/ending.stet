@@ -41,6 +41,12 @@ pub view Ending() {
     @is_offering_replay = false
   }
 
+  // The button goes, so the focus moves to the first card that takes its place.
+  fn show_all() {
+    @shows_all = true
+    Window.focus("set-{sets_shown_at_first}")
+  }
+
   <section class="panel ending" aria-label="The ending" tabindex="-1">
     <header>
       <h2 id="ending-title" tabindex="-1">
@@ -60,6 +66,7 @@ pub view Ending() {
     <div class="sets">
       for i in 0..@shown {
         <SetCard
+          id="set-{i}"
           member={play.relatives[i]}
           aria-pressed={i == play.examined}
           on.click={play.examine(i)}
@@ -67,7 +74,7 @@ pub view Ending() {
       }
     </div>
     if @shown < play.relatives.size {
-      <button type="button" class="ghost" on.click={@shows_all = true}>
+      <button type="button" class="ghost" on.click={show_all()}>
         "Show {play.relatives.size - @shown} more"
       </button>
     }

@@ -1,6 +1,6 @@
 .front { fill: var(--tint); }
 .edge { fill: color-mix(in srgb, var(--tint) 60%, #3a2410); }
-circle, text { fill: var(--ink); }
+circle, text, .underline { fill: var(--ink); }
 text { font: 700 22px var(--font-heading); font-variant-numeric: lining-nums; text-anchor: middle; }
 
 .blank .edge { display: none; }

@@ -9,12 +9,9 @@ const pips: List<List<Int>> = [
   [0, 2, 6, 8],
   [0, 2, 4, 6, 8],
   [0, 2, 3, 5, 6, 8],
-  [0, 2, 3, 4, 5, 6, 8],
-  [0, 1, 2, 3, 5, 6, 7, 8],
-  [0, 1, 2, 3, 4, 5, 6, 7, 8],
 ]
 
-expect pips.map(places => Set.of(places).size) == [1, 2, 3, 4, 5, 6, 7, 8, 9]
+expect pips.map(places => Set.of(places).size) == [1, 2, 3, 4, 5, 6]
 
 // A drawing 40 units square, to go inside an <svg>. Each die of a set has its own color.
 pub view FaceArt(face: Face?, die: Int) {
@@ -28,6 +25,9 @@ pub view FaceArt(face: Face?, die: Int) {
         }
       } else {
         <text x="20" y="26.5">"{number}"</text>
+
+        // As on real dice, the line tells a 9 from a 6.
+        if number == 9 { <rect class="underline" x="13" y="29.5" width="14" height="2.5" rx="1"/> }
       }
     }
   </g>

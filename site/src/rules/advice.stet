@@ -18,7 +18,7 @@ pub fn of(trial: Bench, clues: Clues, shown: [Column]) -> Advice {
   spec yours = dice.product(trial.dice.map(die => die.size))
   spec hidden = dice.product(clues.sides)
 
-  // No dice are approved that the clues or an uncovered bar rule out.
+  // No dice are approved that the number of combinations, or an uncovered bar, rules out.
   claim if result == :might_win {
     yours == hidden
       and every column in shown { column.hidden is none or column.hidden == column.yours }

@@ -60,9 +60,7 @@ pub view Ending() {
         <button type="button" class="primary" on.click={play.open_next()}>"Next cup"</button>
       </div>
     </header>
-    <p class="twin-count">
-      {words.twins(@twin_count, @found_twin, play.game.clues)}
-    </p>
+    <p class="twin-count">{words.twins(@twin_count, @found_twin, play.game.clues)}</p>
     <div class="sets">
       for i in 0..@shown {
         <SetCard

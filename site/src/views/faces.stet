@@ -27,7 +27,9 @@ pub view FaceArt(face: Face?, die: Int) {
         <text x="20" y="26.5">"{number}"</text>
 
         // As on real dice, the line tells a 9 from a 6.
-        if number == 9 { <rect class="underline" x="13" y="29.5" width="14" height="2.5" rx="1"/> }
+        if number == 9 {
+          <rect class="underline" x="13" y="29.5" width="14" height="2.5" rx="1"/>
+        }
       }
     }
   </g>

@@ -90,6 +90,9 @@ fn drop_side(edit die: TrialDie) {
   _ = die.remove(die.find_last_where(face => face is none) else (die.size - 1))
 }
 
+// The number of sides that each die has, blank or not.
+pub fn Bench.sides(self) -> List<Int> { @dice.map(die => die.size) }
+
 pub fn Bench.has(self, spot: Spot) -> Bool {
   0 <= spot.die < @dice.size and 0 <= spot.side < @dice[spot.die].size
 }

@@ -37,9 +37,7 @@ view Page() {
         <section id="board" class="panel board" aria-label="The chart">
           <div class="maker">
             <p class="eyebrow">"The dice maker"</p>
-            <p class="speech" role="status">
-              {words.speech(play.reply, play.game, play.puzzle.greeting)}
-            </p>
+            <p class="speech" role="status">{words.speech(play.reply, play.game, play.puzzle)}</p>
           </div>
           <ChartView/>
         </section>

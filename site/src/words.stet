@@ -3,7 +3,9 @@ import ./rules/advice { Advice }
 import ./rules/cup { Clues }
 import ./rules/dice { in_order }
 import ./rules/game { Game }
+import ./rules/hint { Hint }
 import ./rules/progress { Reply }
+import ./rules/shelf { Puzzle }
 
 pub fn ways(count: Int) -> Text { count.with_noun("way", "ways") }
 
@@ -23,16 +25,26 @@ expect shape(Clues { sides: [6, 6], top: 8 }) == "Two dice, with 6 faces each"
 expect shape(Clues { sides: [4, 4, 4], top: 8 }) == "Three dice, with 4 faces each"
 expect shape(Clues { sides: [4, 4, 6], top: 8 }) == "Three dice, with 4, 4 and 6 faces"
 
-pub fn speech(reply: Reply, played: Game, greeting: Str) -> Text {
+pub fn speech(reply: Reply, played: Game, puzzle: Puzzle) -> Text {
   match reply {
-    :greeting => greeting
+    :greeting => puzzle.greeting
     :count(total, 0) => "There's no way at all for my dice to make {total}."
     :count(total, count) => "My dice make {total} in exactly {ways(count)}."
     :miss(miss) => "No. Our charts first disagree at {miss.total}, where my dice have {ways(miss.hidden)} and your guess had {miss.yours}."
+    :hint(trial) => of_hint(hint.of(puzzle.cup, trial))
     :win
       if played.winner.map(set => in_order(set)) == played.revealed().map(set => in_order(set)) =>
         "Every bar matches, and so does every face. Well carved."
     :win => "Those aren't my dice, and yet every bar matches! No total could ever tell them apart, so you win."
+  }
+}
+
+pub fn of_hint(given: Hint) -> Text {
+  match given {
+    :rub_out(spots) =>
+      "I've rubbed out {spots.size.with_noun("face", "faces")}. Carry on from there."
+    :carve(spot, face) => "I've carved {face} on die {spot.die + 1}."
+    :will_do => "Those dice will do. Guess them."
   }
 }
 

@@ -136,6 +136,24 @@ pub fn Bench.finished(self) -> Dice? {
   if @dice.any(die => die.has(none)) { none } else { @carved() }
 }
 
+// Whether each die has the same numbers and blanks as the other bench's, wherever they sit on it.
+pub fn Bench.is_like(self, other: Bench) -> Bool {
+  claim result == are_alike(self, other)
+
+  @dice.size == other.dice.size
+    and every i in 0..@dice.size { has_same_faces(@dice[i], other.dice[i]) }
+}
+
+fn has_same_faces(a: TrialDie, b: TrialDie) -> Bool {
+  claim result == is_permutation(a, b)
+
+  (a + b).all(face => a.count(it => it == face) == b.count(it => it == face))
+}
+
+pub spec fn are_alike(a: Bench, b: Bench) -> Bool {
+  a.dice.size == b.dice.size and every i in 0..a.dice.size { is_permutation(a.dice[i], b.dice[i]) }
+}
+
 // Whether the bench has just these dice, face for face.
 pub spec fn Bench.shows(self, set: [Die]) -> Bool {
   @dice == set.map(die => die.map(face => some(face)))

@@ -18,5 +18,7 @@ pub fn parse_bench(text: Str) -> Bench {
 fn parse_face(text: Str) -> Face? { Face(try text.to_int()) }
 
 pub fn bench_text(trial: Bench) -> Text {
-  trial.dice.map(die => die.map(face => if face is some(n) { "{n}" } else { "_" }).join(" ")).join(" / ")
+  trial.dice
+    .map(die => die.map(face => if face is some(n) { "{n}" } else { "_" }).join(" "))
+    .join(" / ")
 }

@@ -1,10 +1,16 @@
-// One game: the questions that were asked about a cup, the guesses, and what they uncovered.
+// One game: the questions, guesses and hints about a cup, and what they uncovered and cost.
+import ./aim
+import ./bench { Bench, are_alike }
 import ./chart { Chart }
 import ./cup { Clues, Cup }
 import ./dice { Dice, Die, roll_alike, ways }
+import ./hint
+import ./par
 
 pub const question_price = 1
 pub const miss_price = 2
+pub const hint_price = 2
+pub const max_stars_with_a_hint = 2
 
 // Where a guess first went wrong, and the ways that each set of dice has to make that total.
 pub data Miss { total: Int, hidden: Int, yours: Int }
@@ -20,6 +26,8 @@ pub type Game {
   pub readonly asked: List<Int> = [],
   // The totals at which the guesses that were paid for went wrong.
   pub readonly misses: List<Int> = [],
+  // The benches on which a hint was paid for, as they were before it.
+  pub readonly hinted: List<Bench> = [],
   pub readonly winner: Dice? = none,
 }
   claim every total: Int { @chart.at(total) == ways(@hidden, total) }
@@ -30,7 +38,7 @@ pub type Game {
 pub fn Game.new(hiding: Cup) -> Game {
   claim result.hidden == hiding.dice and result.clues == hiding.clues()
   claim every total: Int { not result.is_uncovered(total) }
-  claim result.coins_spent() == 0 and result.winner is none
+  claim result.coins_spent() == 0 and result.winner is none and result.hinted.is_empty()
 
   prove every total: Int {
     hiding.clues().allows(total) or ways(hiding.dice, total) == 0
@@ -48,7 +56,27 @@ pub spec fn Game.hides(self, hiding: Cup) -> Bool {
 
 pub fn Game.is_won(self) -> Bool { @winner is not none }
 
-pub fn Game.coins_spent(self) -> Int { @asked.size * question_price + @misses.size * miss_price }
+pub fn Game.coins_spent(self) -> Int {
+  @asked.size * question_price + @misses.size * miss_price + @hinted.size * hint_price
+}
+
+pub fn Game.stars(self, par_coins: Int) -> Int {
+  spec earned = par.stars(@coins_spent(), par_coins)
+  claim (result == 0) == not @is_won()
+  claim if @is_won() {
+    result == if @hinted.is_empty() { earned } else { min(earned, 2) }
+  }
+
+  if not @is_won() { return 0 }
+  by_coins = par.stars(@coins_spent(), par_coins)
+  if @hinted.is_empty() { by_coins } else { min(by_coins, max_stars_with_a_hint) }
+}
+
+pub fn Game.hint_cost_a_star(self, par_coins: Int) -> Bool {
+  claim result == (@is_won() and not @hinted.is_empty() and @coins_spent() <= par_coins)
+
+  @is_won() and @stars(par_coins) < par.stars(@coins_spent(), par_coins)
+}
 
 // A guess that first went wrong at some total was right at every lower one, so the player knows
 // those bars too.
@@ -132,6 +160,23 @@ pub fn Game.guess(edit self, carved: [Die]) -> Verdict {
   // A miss that teaches nothing, such as the same guess made twice, is free.
   if @has_cover_up_to(total) { @misses.push(total) }
   :missed(Miss { total, hidden: @chart.at(total), yours: yours.at(total) })
+}
+
+pub fn Game.charge_for_hint(edit self, trial: Bench) {
+  require aim.is_possible(trial, @clues)
+
+  spec is_new = not old @is_won()
+    and not (trial.finished() is some(set) and roll_alike(set, old @hidden))
+    and not any paid in old @hinted { are_alike(paid, trial) }
+
+  claim @hinted == if is_new { old @hinted + [trial] } else { old @hinted }
+  claim @coins_spent() == old @coins_spent() + if is_new { 2 } else { 0 }
+
+  // It uncovers no bar, and never ends the game.
+  claim identical(self, Game { ..old self, hinted: @hinted })
+
+  if @is_won() or hint.would_win(trial, @chart) { return }
+  if not @hinted.any(paid => paid.is_like(trial)) { @hinted.push(trial) }
 }
 
 spec fn Game.shows_more_than(self, before: Game) -> Bool {

@@ -1,5 +1,6 @@
 // What the player has done with one cup. The game is rebuilt by playing these moves again.
 import json { Json }
+import ./aim
 import ./bench { Bench }
 import ./cup { Cup }
 import ./dice { Dice, is_carvable, roll_alike }
@@ -7,7 +8,8 @@ import ./game { Game, Miss }
 import ./par
 import ./rulebook
 
-pub type Move = ask(Int) | guess(Dice)
+// A hint has the bench that it was asked about, from which her answer can be worked out again.
+pub type Move = ask(Int) | guess(Dice) | hint(Bench)
 pub Move is Json
 
 // The bench is none until something has been carved.
@@ -38,7 +40,7 @@ pub spec fn counts_as(kept: [Move], earlier: [Move], move: Move) -> Bool {
 }
 
 // What the dice maker had to say to the latest move.
-pub type Reply = greeting | count(total: Int, ways: Int) | miss(Miss) | win
+pub type Reply = greeting | count(total: Int, ways: Int) | miss(Miss) | hint(Bench) | win
 
 pub fn replay(hiding: Cup, moves: [Move]) -> (Game, Reply) {
   claim follows_rulebook(result.0, hiding, moves)
@@ -57,8 +59,13 @@ pub fn replay(hiding: Cup, moves: [Move]) -> (Game, Reply) {
         // Only a total that's off the chart is still covered, and the dice can't make that.
         reply = :count(total, played.bar(total) else 0)
       }
-      // Only a damaged save has such a guess.
+      // Only a damaged save has such a guess or hint.
       :guess(carved) if not is_carvable(carved) => continue
+      :hint(trial) if not aim.is_possible(trial, played.clues) => continue
+      :hint(trial) => {
+        played.charge_for_hint(trial)
+        reply = :hint(trial)
+      }
       :guess(carved) => reply = match played.guess(carved) {
         :won => :win
         :missed(miss) => :miss(miss)
@@ -74,6 +81,7 @@ pub spec fn follows_rulebook(played: Game, hiding: Cup, moves: [Move]) -> Bool {
     and played.is_won() == rulebook.is_won(hiding, moves)
     and (if played.winner is some(carved) { moves.has(:guess(carved)) and is_carvable(carved) })
     and played.coins_spent() == rulebook.bill(hiding, moves)
+    and played.hinted == rulebook.paid_hints(hiding, moves)
     and every total: Int {
       not hiding.clues().allows(total)
         or played.is_uncovered(total) == rulebook.is_known(hiding, moves, total)
@@ -118,11 +126,9 @@ pub type Standing = untouched | begun | solved(stars: Int)
 pub fn Progress.standing(self, hiding: Cup) -> Standing {
   claim (result is :solved(_)) == rulebook.is_won(hiding, @moves)
   claim (result == :untouched) == (@moves.is_empty() and @bench is none)
-  claim if result is :solved(stars) {
-    stars == par.stars(replay(hiding, @moves).0.coins_spent(), par.of(hiding))
-  }
+  claim if result is :solved(stars) { stars == replay(hiding, @moves).0.stars(par.of(hiding)) }
 
   if self == Progress {} { return :untouched }
   (played, _) = replay(hiding, @moves)
-  if played.is_won() { :solved(par.stars(played.coins_spent(), par.of(hiding))) } else { :begun }
+  if played.is_won() { :solved(played.stars(par.of(hiding))) } else { :begun }
 }

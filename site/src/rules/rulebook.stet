@@ -1,5 +1,6 @@
 // What a list of moves comes to, said as plainly as possible and without a Game. The page never
 // runs this. `progress.replay` is proved to agree with it.
+import ./bench { Bench, are_alike }
 import ./cup { Cup }
 import ./dice { Die, is_carvable, roll_alike, ways }
 import ./progress { Move, Reply }
@@ -21,6 +22,7 @@ pub spec fn tells(hiding: Cup, move: Move, total: Int) -> Bool {
   match move {
     :ask(asked) => asked == total
     :guess(carved) => is_carvable(carved) and agree_below(carved, hiding.dice, total)
+    :hint(_) => false
   }
 }
 
@@ -34,15 +36,41 @@ pub spec fn is_news(hiding: Cup, earlier: [Move], move: Move) -> Bool {
   }
 }
 
+// What a question or a guess costs.
 pub spec fn price(hiding: Cup, earlier: [Move], move: Move) -> Int {
   if wins(hiding, move) or not is_news(hiding, earlier, move) { return 0 }
   if move is :ask(_) { 1 } else { 2 }
 }
 
-pub spec fn bill(hiding: Cup, moves: [Move]) -> Int {
+pub spec fn bill_for_bars(hiding: Cup, moves: [Move]) -> Int {
   last = moves.last() else return 0
   earlier = moves[..moves.size - 1]
-  bill(hiding, earlier) + price(hiding, earlier, last)
+  bill_for_bars(hiding, earlier) + price(hiding, earlier, last)
+}
+
+pub spec fn has_hidden_shape(hiding: Cup, trial: Bench) -> Bool {
+  is_permutation(trial.dice.map(die => die.size), hiding.dice.map(die => die.size))
+}
+
+// "Those dice will do" doesn't count as a hint.
+pub spec fn needs_hint(hiding: Cup, trial: Bench) -> Bool {
+  has_hidden_shape(hiding, trial)
+    and not (trial.finished() is some(set) and roll_alike(set, hiding.dice))
+}
+
+// The benches on which a hint was paid for.
+pub spec fn paid_hints(hiding: Cup, moves: [Move]) -> [Bench] {
+  last = moves.last() else return []
+  earlier = moves[..moves.size - 1]
+  paid = paid_hints(hiding, earlier)
+  :hint(trial) = last else return paid
+  is_paid_for = any other in paid { are_alike(other, trial) }
+  if is_won(hiding, earlier) or is_paid_for or not needs_hint(hiding, trial) { return paid }
+  paid + [trial]
+}
+
+pub spec fn bill(hiding: Cup, moves: [Move]) -> Int {
+  bill_for_bars(hiding, moves) + 2 * paid_hints(hiding, moves).size
 }
 
 // Until a win, the dice maker answers the latest move, and every number that she gives is exact.
@@ -59,6 +87,9 @@ pub spec fn is_true_reply(reply: Reply, hiding: Cup, moves: [Move]) -> Bool {
       and miss.yours == ways(carved, miss.total)
       and miss.hidden != miss.yours
       and agree_below(carved, hiding.dice, miss.total)
+    :hint(trial) if not has_hidden_shape(hiding, trial) =>
+      is_true_reply(reply, hiding, moves[..moves.size - 1])
+    :hint(trial) => reply is :hint(about) and about == trial
   }
 }
 
@@ -71,10 +102,10 @@ pub proof fn the_score_stands_after_a_win(hiding: Cup, moves: [Move], later: [Mo
   claim if is_won(hiding, moves) { bill(hiding, moves + later) == bill(hiding, moves) }
 }
 
-// Nobody is ever charged more than two coins for each bar that they've been shown.
+// Questions and guesses never cost more than two coins for each bar that they've shown.
 pub proof fn coins_buy_bars(hiding: Cup, moves: [Move]) {
   spec totals = range_list(hiding.clues().lowest(), hiding.clues().highest() + 1)
-  claim 0 <= bill(hiding, moves) <= 2 * count_known(hiding, moves, totals)
+  claim 0 <= bill_for_bars(hiding, moves) <= 2 * count_known(hiding, moves, totals)
 
   if moves.last() is some(last) {
     earlier = moves[..moves.size - 1]

@@ -1,6 +1,7 @@
 // The state of the table, and everything that the player can do to it.
 import router
 import extra/undo
+import ./rules/aim
 import ./rules/bench { Bench, Edit, Spot }
 import ./rules/columns
 import ./rules/cup_id { CupId }
@@ -35,6 +36,7 @@ pub live reply = @replayed.1
 pub live blank_bench = Bench(@game.clues.sides)
 pub live trial = @so_far.bench else @blank_bench
 pub live can_guess = @trial.finished() is not none
+pub live can_hint = aim.is_possible(@trial, @game.clues)
 pub live can_undo = @history.can_undo()
 
 // The face that the next cut goes on. The one that was picked may since have been taken off.
@@ -108,6 +110,15 @@ pub fn ask(total: Int) {
 }
 
 pub fn guess() { saved.guess(@id, @trial) }
+
+pub fn ask_for_hint() {
+  before = copy @trial
+  saved.ask_for_hint(@id, before)
+  if @trial == before { return }
+  @history.record(before)
+  @own_bench = @trial
+  @picked = none
+}
 
 pub fn edit_bench(change: Edit) {
   var after = @trial

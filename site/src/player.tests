@@ -26,6 +26,21 @@ pub fn bench(tab: BrowserTab) -> Text {
     .join(" / ")
 }
 
+// Carves the whole bench from the keyboard, as in "1 3 / 1 2 _". It has to have that shape already.
+pub fn set_bench(tab: BrowserTab, faces: Str) {
+  for die, row in faces.split('/').list() {
+    for side, face in row.words().list() {
+      tab.press_in(css("#face-{die}-{side}"), if face == "_" { "backspace" } else { face })
+    }
+  }
+}
+
+// Asks for a hint, and returns the bench, with _ for a blank face.
+pub fn take_hint(tab: BrowserTab) -> Text {
+  tab.click("Ask for a hint")
+  bench(tab).replace("blank", "_")
+}
+
 // Asks about every total, and returns the answers.
 pub fn uncover_all(tab: BrowserTab) -> Text {
   for total in tab.texts(css(".total")) { tab.click("Ask about {total}") }

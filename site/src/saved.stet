@@ -52,6 +52,11 @@ pub fn unfinished() -> List<CupId> {
 // Only `erase` takes a move away, and app.stet has a claim about when it's called.
 pub fn ask(id: CupId, total: Int) { change(id, it => it.record(:ask(total))) }
 pub fn guess(id: CupId, trial: Bench) { change(id, it => it.guess(trial)) }
+
+pub fn ask_for_hint(id: CupId, trial: Bench) {
+  change(id, it => it.ask_for_hint(id.puzzle().cup, trial))
+}
+
 pub fn keep_bench(id: CupId, trial: Bench) { change(id, it => it.bench = trial) }
 pub fn erase(id: CupId) { change(id, it => it = Progress {}) }
 

@@ -75,6 +75,7 @@ const junk: List<Text> = [
   `{"dice":[[1,2]]}`,
   `{"moves":{}}`,
   `{"hint":3}`,
+  `{"peek":3}`,
 ]
 
 test "damage to a part of the save loses only that part, even after the next move" {

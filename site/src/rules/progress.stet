@@ -5,6 +5,7 @@ import ./bench { Bench }
 import ./cup { Cup }
 import ./dice { Dice, is_carvable, roll_alike }
 import ./game { Game, Miss }
+import ./hint
 import ./par
 import ./rulebook
 
@@ -33,6 +34,20 @@ pub fn Progress.guess(edit self, trial: Bench) {
   }
 
   if trial.finished() is some(set) { @record(:guess(set)) }
+}
+
+// The move and her change to the bench are made together, so that no save has one without the other.
+pub fn Progress.ask_for_hint(edit self, hiding: Cup, trial: Bench) {
+  claim if rulebook.has_hidden_shape(hiding, trial) {
+    counts_as(@moves, old @moves, :hint(trial))
+  } else {
+    identical(self, old self)
+  }
+
+  if not aim.is_possible(trial, hiding.clues()) { return }
+  @record(:hint(trial))
+  given = hint.of(hiding, trial)
+  if given != :will_do { @bench = given.applied_to(trial) }
 }
 
 pub spec fn counts_as(kept: [Move], earlier: [Move], move: Move) -> Bool {

@@ -21,6 +21,10 @@ footer button { flex: none; min-height: 2.6rem; }
 .face-button svg { display: block; width: 100%; height: 100%; }
 .face-button[aria-pressed="true"] { background: none; box-shadow: 0 0 0 3px var(--yours), 0 0 14px var(--yours); }
 
+.rack { display: flex; flex-wrap: wrap; align-items: center; gap: 0.3rem 0.5rem; }
+.hint { min-height: 38px; margin-inline-start: auto; border-color: #ffffff38; background: #ffffff1c; }
+.hint-note { width: 100%; text-align: end; }
+
 .punches { display: flex; flex-wrap: wrap; gap: 0.35rem; margin-block: 0.3rem; }
 
 .punch {
@@ -44,6 +48,8 @@ footer button { flex: none; min-height: 2.6rem; }
 @media (max-width: 600px) {
   .face-button { width: 37px; height: 37px; border-radius: 9px; }
   footer { flex-direction: column; align-items: stretch; }
+  .hint { width: 100%; }
+  .hint-note { text-align: start; }
   .faces { gap: 0.3rem; }
   .sides span { display: none; }
 }

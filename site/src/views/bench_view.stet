@@ -5,7 +5,7 @@ import ../play
 import ../rules/advice
 import ../rules/bench { Edit, Spot }
 import ../rules/dice { Face }
-import ../rules/game { miss_price }
+import ../rules/game { hint_price, miss_price }
 import ../words
 import ./faces { FaceArt }
 
@@ -33,7 +33,10 @@ pub view BenchView() {
         </div>
       </div>
     }
-    <Punches/>
+    <div class="rack">
+      <Punches/>
+      <HintButton/>
+    </div>
     <footer>
       <div>
         <p class="advice" aria-live="polite">
@@ -64,6 +67,24 @@ fn guess() {
   }
 
   Window.scroll_into_view("board")
+}
+
+view HintButton() {
+  live price = words.coins(hint_price)
+
+  <button
+    type="button"
+    class="hint"
+    aria-label="Ask for a hint"
+    aria-description="Costs {@price}"
+    disabled={not play.can_hint}
+    on.click={play.ask_for_hint()}
+  >
+    <span>"Ask for a hint"</span> <span class="note price">{@price}</span>
+  </button>
+  if not play.can_hint {
+    <p class="note hint-note">"Hints need dice shaped like the hidden ones."</p>
+  }
 }
 
 view Tools() {

@@ -3,7 +3,6 @@ import widgets/dialog
 import ../play
 import ../rules/dice
 import ../rules/family { Member, Role }
-import ../rules/par
 import ../words
 import ./faces { DieRow }
 import ./stars { Stars }
@@ -52,7 +51,7 @@ pub view Ending() {
       <h2 id="ending-title" tabindex="-1">
         if @found_twin { "You carved a twin!" } else { "You found the very dice!" }
       </h2>
-      <Stars count={par.stars(play.game.coins_spent(), play.par_coins)}/>
+      <Stars count={play.game.stars(play.par_coins)}/>
       <div class="onward">
         <button type="button" class="ghost" on.click={@is_offering_replay = true}>
           "Play it again"
@@ -60,6 +59,9 @@ pub view Ending() {
         <button type="button" class="primary" on.click={play.open_next()}>"Next cup"</button>
       </div>
     </header>
+    if play.game.hint_cost_a_star(play.par_coins) {
+      <p class="lost-star">"Taking a hint cost you a star: a game with a hint earns two at most."</p>
+    }
     <p class="twin-count">{words.twins(@twin_count, @found_twin, play.game.clues)}</p>
     <div class="sets">
       for i in 0..@shown {

@@ -1,0 +1,122 @@
+// Asking for a hint. The first five tests are the ticket's cases.
+import test_tabs { BrowserTab, css, open_tab }
+import ./player { bench, carve, hidden_row, set_bench, speech, take_hint, tally }
+
+with test_tabs
+
+const shape_note = "Hints need dice shaped like the hidden ones."
+const lost_star = "Taking a hint cost you a star: a game with a hint earns two at most."
+
+fn stars(tab: BrowserTab) -> Text { tab.texts(css(".ending .stars")).join(" ") }
+
+test "hints carve the lowest number first, uncover nothing, and are free once the dice will do" {
+  tab = open_tab("/")
+  expect tab.texts(css(".hint .price")) == ["2 coins"]
+  expect take_hint(tab) == "1 _ / 1 2 _" and speech(tab) == "I've carved 2 on die 2."
+  expect take_hint(tab) == "1 3 / 1 2 _" and speech(tab) == "I've carved 3 on die 1."
+  expect take_hint(tab) == "1 3 / 1 2 4" and tally(tab) == "6 coins spent · par is 5"
+  expect hidden_row(tab) == "? ? ? ? ? ? ?"
+  expect take_hint(tab) == "1 3 / 1 2 4" and speech(tab) == "Those dice will do. Guess them."
+  expect tally(tab) == "6 coins spent · par is 5"
+  tab.click("Guess these dice")
+  expect stars(tab) == "★★☆" and not tab.is_visible(lost_star)
+}
+
+test "a hint costs a star under par, but hearing that the dice will do doesn't" {
+  tab = open_tab("/?cup=4")
+  carve(tab, [2, 3, 4, 2, 3])
+  expect take_hint(tab) == "1 2 3 4 / 1 2 3 4"
+  tab.click("Guess these dice")
+  expect tally(tab) == "2 coins spent · par is 5" and stars(tab) == "★★☆"
+  expect tab.is_visible(lost_star)
+  tab.click("All cups")
+  expect tab.texts(css(".cup-card .note"))[3] == "d4 + d4 ★★☆"
+  tab.click("Close")
+
+  tab.click("Play it again")
+  tab.click("Cover the dice")
+  carve(tab, [2, 3, 4, 2, 3, 4])
+  tab.click("Ask for a hint")
+  tab.click("Guess these dice")
+  expect tally(tab) == "0 coins spent · par is 5" and stars(tab) == "★★★"
+  expect not tab.is_visible(lost_star)
+}
+
+test "Undo takes back a hint but not its coins, and the same bench is paid for once" {
+  tab = open_tab("/?cup=5")
+  carve(tab, [2, 4, 8, 4, 4, 4])
+  expect take_hint(tab) == "1 2 _ 8 / 1 4 4 _" and tally(tab).starts_with("2 coins spent")
+  expect speech(tab) == "I've rubbed out 2 faces. Carry on from there."
+  tab.click("Undo")
+  expect bench(tab) == "1 2 4 8 / 1 4 4 4" and tally(tab).starts_with("2 coins spent")
+  tab.reload()
+  set_bench(tab, "8 4 2 1")
+  expect take_hint(tab) == "8 _ 2 1 / 1 4 4 _" and tally(tab).starts_with("2 coins spent")
+  expect take_hint(tab) == "8 6 2 1 / 1 4 4 _" and tally(tab).starts_with("4 coins spent")
+}
+
+test "a tie goes to the lower aim, and an aim may have a face above the clue's limit" {
+  tab = open_tab("/?cup=2")
+  carve(tab, [2, 4])
+  expect take_hint(tab) == "1 2 _ / 1 _ _"
+  expect speech(tab) == "I've rubbed out 1 face. Carry on from there."
+
+  tab.visit("/?cup=11")
+  carve(tab, [2, 2, 4, 5, 5, 5, 7, 9, 11])
+  expect take_hint(tab) == "1 2 2 4 5 5 / 1 5 7 9 11 15"
+  expect speech(tab) == "I've carved 15 on die 2."
+  tab.click("Guess these dice")
+  expect tab.is_visible("You carved a twin!")
+}
+
+test "a hint needs the hidden dice's shape, in any order" {
+  tab = open_tab("/")
+  tab.click("Add a face to die 1")
+  expect tab.is_disabled("Ask for a hint") and tab.is_visible(shape_note)
+  tab.click("Take a face off die 2")
+  expect not tab.is_visible(shape_note)
+  expect take_hint(tab) == "1 2 _ / 1 _" and speech(tab) == "I've carved 2 on die 1."
+  tab.click("Add a die")
+  expect tab.is_disabled("Ask for a hint") and tab.is_visible(shape_note)
+}
+
+test "dice that will do leave no step to undo, and a hint keeps the earlier steps" {
+  tab = open_tab("/")
+  carve(tab, [3, 2])
+  for _ in 0..2 { tab.click("Ask for a hint") }
+  for earlier in ["1 3 / 1 2 blank", "1 3 / 1 blank blank", "1 blank / 1 blank blank"] {
+    tab.click("Undo")
+    expect bench(tab) == earlier
+  }
+
+  expect tab.is_disabled("Undo")
+}
+
+test "two tabs share a hint, and neither pays for it again" {
+  (first, second) = (open_tab("/"), open_tab("/"))
+  carve(second, [3])
+  first.click("Ask for a hint")
+  expect bench(second) == "1 3 / 1 2 blank" and speech(second) == "I've carved 2 on die 2."
+  expect second.is_disabled("Undo")
+  first.click("Undo")
+  expect take_hint(second) == "1 3 / 1 2 _"
+  expect [first, second].all(tab => tally(tab) == "2 coins spent · par is 5")
+}
+
+test "the focus stays on the button, and the next digit doesn't carve over the hint" {
+  tab = open_tab("/")
+  carve(tab, [3])
+  tab.press_in("Ask for a hint", each("enter", "space"))
+  expect tab.is_focused("Ask for a hint")
+  tab.press("4")
+  expect bench(tab) == "1 3 / 1 2 4"
+}
+
+test "a saved hint on a bench of another shape is passed over" {
+  tab = open_tab("/")
+  save = `{"cups":{"1":{"moves":[{"ask":5},{"hint":{"dice":[[1,null],[1,null]]}}]}}}`
+  tab.store(:local, "dice-under-the-cup", save)
+  tab.reload()
+  expect speech(tab) == "My dice make 5 in exactly 2 ways."
+  expect tally(tab) == "1 coin spent · par is 5"
+}

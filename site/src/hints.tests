@@ -1,5 +1,5 @@
 // Asking for a hint. The first five tests are the ticket's cases.
-import test_tabs { BrowserTab, css, open_tab }
+import test_tabs { BrowserTab, css, open_tab, wait }
 import ./player { bench, carve, hidden_row, set_bench, speech, take_hint, tally }
 
 with test_tabs
@@ -119,4 +119,70 @@ test "a saved hint on a bench of another shape is passed over" {
   tab.reload()
   expect speech(tab) == "My dice make 5 in exactly 2 ways."
   expect tally(tab) == "1 coin spent · par is 5"
+}
+
+// The marked faces, each as its die and its side.
+fn marks(tab: BrowserTab) -> Text {
+  var found = List<Text>()
+  for die in 0..3 {
+    for side in 0..6 {
+      face = css("#face-{die}-{side}.marked[aria-description]")
+      if tab.count(face) > 0 { found.push("{die + 1}.{side + 1}") }
+    }
+  }
+
+  found.join(" ")
+}
+
+test "the faces that she changed stay marked until the bench next changes" {
+  (tab, other) = (open_tab("/?cup=5"), open_tab("/?cup=5"))
+  carve(tab, [2, 4, 8, 4, 4, 4])
+  expect marks(tab) == ""
+  tab.click("Ask for a hint")
+  expect marks(tab) == "1.3 2.4" and marks(other) == "1.3 2.4"
+
+  // None of these changes the bench.
+  tab.click("Ask about 5")
+  tab.press_in("Die 1, face 2: 2", "2")
+  tab.reload()
+  expect marks(tab) == "1.3 2.4"
+  tab.click("Ask for a hint")
+  expect marks(tab) == "1.3"
+
+  (who, button) = each((tab, "Undo"), (tab, "Clear"), (tab, "Carve 7"), (other, "Add a die"))
+  who.click(button)
+  expect marks(tab) == "" and marks(other) == ""
+
+  // They don't come back with the bench that she left.
+  if button == "Undo" { tab.click("Carve 6") } else { who.click("Undo") }
+  expect bench(tab) == "1 2 6 8 / 1 4 4 blank" and marks(tab) == ""
+}
+
+test "the last hint's mark outlasts hearing that the dice will do, and damage to another cup" {
+  tab = open_tab("/")
+  carve(tab, [3, 2])
+  for _ in 0..2 { tab.click("Ask for a hint") }
+  save = tab.stored(:local, "dice-under-the-cup") else panic("the game is saved")
+  tab.store(:local, "dice-under-the-cup", save.replace(`"cups":{`, `"cups":{"2":7,`))
+  tab.reload()
+  expect marks(tab) == "2.3" and tally(tab) == "2 coins spent · par is 5"
+}
+
+test "on a phone, her reply and the changed faces are in sight together" {
+  set_time_limit(120s)
+  (width, height) = each((360, 560), (740, 360))
+  tab = open_tab("/?cup=12")
+  tab.resize(width, height)
+  set_bench(tab, "9 / 1 / 1 _ _ _ _ 9")
+  tab.scroll_by(css(".bench"), 0.0, 330.0)
+  tab.click("Ask for a hint")
+  wait(1s)
+  expect tab.texts(css(".echo")) == [speech(tab)] and tab.count(css(".marked")) > 0
+  for box in tab.bounding_boxes(css(".echo, .marked, .hint")) {
+    expect box.y >= 0.0 and box.y + box.height <= F64(height)
+  }
+
+  expect not tab.overflows_horizontally(css("html"))
+  tab.click("Carve 2")
+  expect tab.texts(css(".echo")).is_empty()
 }

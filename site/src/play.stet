@@ -7,6 +7,7 @@ import ./rules/columns
 import ./rules/cup_id { CupId }
 import ./rules/dice { Face }
 import ./rules/family
+import ./rules/hint
 import ./rules/maker { Grade }
 import ./rules/par
 import ./rules/progress
@@ -38,6 +39,15 @@ pub live trial = @so_far.bench else @blank_bench
 pub live can_guess = @trial.finished() is not none
 pub live can_hint = aim.is_possible(@trial, @game.clues)
 pub live can_undo = @history.can_undo()
+pub live marked = @so_far.marked
+
+// The hint that she has just given, for as long as the bench is as she left it.
+live answered = if @reply is :hint(asked) { some((asked, hint.of(@puzzle.cup, asked))) } else { none }
+pub live fresh_hint = if @answered is some((asked, given)) and given.applied_to(asked) == @trial {
+  some(given)
+} else {
+  none
+}
 
 // The face that the next cut goes on. The one that was picked may since have been taken off.
 pub live spot = if @picked is some(picked) and @trial.has(picked) {

@@ -1,7 +1,7 @@
 // What the browser keeps between visits.
 import json { Json }
 import storage
-import ./rules/bench { Bench }
+import ./rules/bench { Bench, Spot }
 import ./rules/cup_id { CupId }
 import ./rules/progress { Move, Progress }
 
@@ -19,6 +19,10 @@ fn salvage(text: Str) -> Saved? {
   var kept = Saved { last_played: save.at("last_played").as_text() else "" }
   for cup in try save.at("cups").as_object() {
     var progress = Progress { bench: readable<Bench>(cup.value.at("bench")) }
+    if progress.bench is not none {
+      progress.marked = readable<List<Spot>>(cup.value.at("marked")) else []
+    }
+
     if cup.value.at("moves").as_list() is some(moves) {
       for node in moves {
         if readable<Move>(node) is some(move) { progress.moves.push(move) }
@@ -57,7 +61,7 @@ pub fn ask_for_hint(id: CupId, trial: Bench) {
   change(id, it => it.ask_for_hint(id.puzzle().cup, trial))
 }
 
-pub fn keep_bench(id: CupId, trial: Bench) { change(id, it => it.bench = trial) }
+pub fn keep_bench(id: CupId, trial: Bench) { change(id, it => it.keep_bench(trial)) }
 pub fn erase(id: CupId) { change(id, it => it = Progress {}) }
 
 fn change(id: CupId, make_change: fn(edit Progress)) {

@@ -6,6 +6,7 @@ import ./dice { Dice, Die, Face, is_carvable, max_dice, max_sides, min_dice, min
 pub type TrialDie = List<Face?>
 
 pub data Spot { die: Int, side: Int }
+pub Spot is Json
 
 pub type Bench { pub readonly dice: List<TrialDie> }
   claim min_dice <= @dice.size <= max_dice

@@ -1,7 +1,7 @@
 // What the player has done with one cup. The game is rebuilt by playing these moves again.
 import json { Json }
 import ./aim
-import ./bench { Bench }
+import ./bench { Bench, Spot }
 import ./cup { Cup }
 import ./dice { Dice, is_carvable, roll_alike }
 import ./game { Game, Miss }
@@ -13,8 +13,9 @@ import ./rulebook
 pub type Move = ask(Int) | guess(Dice) | hint(Bench)
 pub Move is Json
 
-// The bench is none until something has been carved.
-pub data Progress { moves: List<Move> = [], bench: Bench? = none }
+// The bench is none until something has been carved. If a hint was the last thing to change it,
+// `marked` has the faces that it changed.
+pub data Progress { moves: List<Move> = [], bench: Bench? = none, marked: List<Spot> = [] }
 pub Progress is Json
 
 // A move that repeats the last one isn't kept, since it would change nothing.
@@ -36,7 +37,8 @@ pub fn Progress.guess(edit self, trial: Bench) {
   if trial.finished() is some(set) { @record(:guess(set)) }
 }
 
-// The move and her change to the bench are made together, so that no save has one without the other.
+// The move and her change to the bench are made together, so that no save has one without the
+// other.
 pub fn Progress.ask_for_hint(edit self, hiding: Cup, trial: Bench) {
   claim if rulebook.has_hidden_shape(hiding, trial) {
     counts_as(@moves, old @moves, :hint(trial))
@@ -47,7 +49,17 @@ pub fn Progress.ask_for_hint(edit self, hiding: Cup, trial: Bench) {
   if not aim.is_possible(trial, hiding.clues()) { return }
   @record(:hint(trial))
   given = hint.of(hiding, trial)
-  if given != :will_do { @bench = given.applied_to(trial) }
+  if given == :will_do { return }
+  @bench = given.applied_to(trial)
+  @marked = given.spots()
+}
+
+pub fn Progress.keep_bench(edit self, trial: Bench) {
+  claim @moves == old @moves and @bench == trial
+  claim if old @bench == trial { @marked == old @marked } else { @marked.is_empty() }
+
+  if @bench != trial { @marked.clear() }
+  @bench = trial
 }
 
 pub spec fn counts_as(kept: [Move], earlier: [Move], move: Move) -> Bool {
@@ -129,11 +141,13 @@ pub fn the_bench_is_judged(hiding: Cup, so_far: Progress, trial: Bench) -> Proof
   )
 }
 
+fn Progress.is_untouched(self) -> Bool { @moves.is_empty() and @bench is none }
+
 // Unlike `standing`, this doesn't work out par, so it's quick enough to ask of every saved game.
 pub fn Progress.is_unfinished(self, hiding: Cup) -> Bool {
-  claim result == (self != Progress {} and not rulebook.is_won(hiding, @moves))
+  claim result == ((@moves.size > 0 or @bench is not none) and not rulebook.is_won(hiding, @moves))
 
-  self != Progress {} and not replay(hiding, @moves).0.is_won()
+  not @is_untouched() and not replay(hiding, @moves).0.is_won()
 }
 
 pub type Standing = untouched | begun | solved(stars: Int)
@@ -143,7 +157,7 @@ pub fn Progress.standing(self, hiding: Cup) -> Standing {
   claim (result == :untouched) == (@moves.is_empty() and @bench is none)
   claim if result is :solved(stars) { stars == replay(hiding, @moves).0.stars(par.of(hiding)) }
 
-  if self == Progress {} { return :untouched }
+  if @is_untouched() { return :untouched }
   (played, _) = replay(hiding, @moves)
   if played.is_won() { :solved(played.stars(par.of(hiding))) } else { :begun }
 }

@@ -13,17 +13,34 @@ h2 { margin-inline-end: auto; font-size: 1.2rem; }
 footer { display: flex; align-items: center; justify-content: space-between; gap: 0.6rem; margin-top: auto; padding-top: 0.6rem; border-top: 1px solid #ffffff1c; }
 footer button { flex: none; min-height: 2.6rem; }
 
+.carving { display: grid; grid-template-columns: 100%; gap: 0.6rem; scroll-margin-block: 0.6rem; }
 .die { display: flex; align-items: center; justify-content: space-between; gap: 0.5rem; }
 .faces { display: flex; flex-wrap: wrap; gap: 0.45rem; }
 .sides { display: flex; align-items: center; white-space: nowrap; }
 
-.face-button { width: 48px; height: 48px; min-height: 0; padding: 0; border-radius: 11px; outline-offset: 4px; }
+.face-button { position: relative; width: 48px; height: 48px; min-height: 0; padding: 0; border-radius: 11px; outline-offset: 4px; }
 .face-button svg { display: block; width: 100%; height: 100%; }
 .face-button[aria-pressed="true"] { background: none; box-shadow: 0 0 0 3px var(--yours), 0 0 14px var(--yours); }
+
+/* A badge, since a ring would be lost under the picked face's. */
+.marked::after {
+  content: "✦";
+  position: absolute;
+  inset: -6px -6px auto auto;
+  width: 18px;
+  border-radius: 50%;
+  background: var(--brass);
+  box-shadow: 0 0 0 2px var(--ink);
+  color: var(--ink);
+  font-size: 12px;
+  line-height: 18px;
+  text-align: center;
+}
 
 .rack { display: flex; flex-wrap: wrap; align-items: center; gap: 0.3rem 0.5rem; }
 .hint { min-height: 38px; margin-inline-start: auto; border-color: #ffffff38; background: #ffffff1c; }
 .hint-note { width: 100%; text-align: end; }
+.echo { display: none; width: 100%; font: italic 1.05rem / 1.25 var(--font-heading); }
 
 .punches { display: flex; flex-wrap: wrap; gap: 0.35rem; margin-block: 0.3rem; }
 
@@ -44,6 +61,10 @@ footer button { flex: none; min-height: 2.6rem; }
 .punch.tool { background: #ffffff1c; color: var(--ivory); font-size: 0.85rem; }
 .punch:hover { filter: brightness(1.2); }
 .punch:active { translate: 0 2px; box-shadow: none; }
+
+@media (max-width: 900px), (max-height: 760px) {
+  .echo:not(:empty) { display: block; }
+}
 
 @media (max-width: 600px) {
   .face-button { width: 37px; height: 37px; border-radius: 9px; }

@@ -15,27 +15,29 @@ pub view BenchView() {
       <h2>"Carve your dice"</h2>
       <Tools/>
     </header>
-    for die, faces in play.trial.dice key die {
-      <div class="die">
-        <div class="faces">
-          for side, face in faces key side {
-            <FaceButton spot={Spot { die, side }} face={face}/>
-          }
+    <div id="carving" class="carving">
+      for die, faces in play.trial.dice key die {
+        <div class="die">
+          <div class="faces">
+            for side, face in faces key side {
+              <FaceButton spot={Spot { die, side }} face={face}/>
+            }
+          </div>
+          <div class="sides">
+            <EditButton change={:remove_side(die)} aria-label="Take a face off die {die + 1}">
+              <Icon name={icons.minus}/>
+            </EditButton>
+            <span class="note">"{faces.size} faces"</span>
+            <EditButton change={:add_side(die)} aria-label="Add a face to die {die + 1}">
+              <Icon name={icons.plus}/>
+            </EditButton>
+          </div>
         </div>
-        <div class="sides">
-          <EditButton change={:remove_side(die)} aria-label="Take a face off die {die + 1}">
-            <Icon name={icons.minus}/>
-          </EditButton>
-          <span class="note">"{faces.size} faces"</span>
-          <EditButton change={:add_side(die)} aria-label="Add a face to die {die + 1}">
-            <Icon name={icons.plus}/>
-          </EditButton>
-        </div>
+      }
+      <div class="rack">
+        <Punches/>
+        <HintButton/>
       </div>
-    }
-    <div class="rack">
-      <Punches/>
-      <HintButton/>
     </div>
     <footer>
       <div>
@@ -78,13 +80,22 @@ view HintButton() {
     aria-label="Ask for a hint"
     aria-description="Costs {@price}"
     disabled={not play.can_hint}
-    on.click={play.ask_for_hint()}
+    on.click={ask_for_hint()}
   >
     <span>"Ask for a hint"</span> <span class="note price">{@price}</span>
   </button>
   if not play.can_hint {
     <p class="note hint-note">"Hints need dice shaped like the hidden ones."</p>
   }
+  // A small screen can't show both the dice maker and the bench. A screen reader has heard her.
+  <p class="echo" aria-hidden="true">
+    if play.fresh_hint is some(given) { {words.of_hint(given)} }
+  </p>
+}
+
+fn ask_for_hint() {
+  play.ask_for_hint()
+  Window.scroll_into_view("carving")
 }
 
 view Tools() {
@@ -118,12 +129,15 @@ view EditButton(change: Edit, children: view(), ...button) {
 
 view FaceButton(spot: Spot, face: Face?) {
   live label = if face is some(number) { "{number}" } else { "blank" }
+  live is_marked = play.marked.has(spot)
 
   <button
     type="button"
     id="face-{spot.die}-{spot.side}"
     class="plain face-button"
+    class.marked={@is_marked}
     aria-label="Die {spot.die + 1}, face {spot.side + 1}: {@label}"
+    aria-description={if @is_marked { "Changed by the hint" }}
     aria-pressed={spot == play.spot}
     tabindex={if spot == play.spot { 0 } else { -1 }}
     on.click={play.pick(spot)}

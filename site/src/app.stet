@@ -15,7 +15,13 @@ import ./words
 claim before saved.erase(_) { dialog.confirm returned true }
 
 // Only saved.stet writes to the browser's storage.
-claim never uses Storage.set except [saved.ask, saved.guess, saved.ask_for_hint, saved.keep_bench, saved.erase]
+claim never uses Storage.set except [
+  saved.ask,
+  saved.guess,
+  saved.ask_for_hint,
+  saved.keep_bench,
+  saved.erase,
+]
 
 view Page() {
   var shows_shelf = false

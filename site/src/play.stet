@@ -42,7 +42,12 @@ pub live can_undo = @history.can_undo()
 pub live marked = @so_far.marked
 
 // The hint that she has just given, for as long as the bench is as she left it.
-live answered = if @reply is :hint(asked) { some((asked, hint.of(@puzzle.cup, asked))) } else { none }
+live answered = if @reply is :hint(asked) {
+  some((asked, hint.of(@puzzle.cup, asked)))
+} else {
+  none
+}
+
 pub live fresh_hint = if @answered is some((asked, given)) and given.applied_to(asked) == @trial {
   some(given)
 } else {

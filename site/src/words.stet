@@ -36,6 +36,7 @@ pub fn speech(reply: Reply, played: Game, puzzle: Puzzle) -> Text {
       if played.winner.map(set => in_order(set)) == played.revealed().map(set => in_order(set)) =>
         "Every bar matches, and so does every face. Well carved."
     :win => "Those aren't my dice, and yet every bar matches! No total could ever tell them apart, so you win."
+    :lifted => "Here they are. Better luck with the next cup."
   }
 }
 

@@ -29,16 +29,20 @@ pub type Game {
   // The benches on which a hint was paid for, as they were before it.
   pub readonly hinted: List<Bench> = [],
   pub readonly winner: Dice? = none,
+  // Whether the player gave up, and lifted the cup.
+  pub readonly is_lifted: Bool = false,
 }
   claim every total: Int { @chart.at(total) == ways(@hidden, total) }
   claim every total: Int { @clues.allows(total) or ways(@hidden, total) == 0 }
   // Nobody ever wins with dice that roll differently.
   claim if @winner is some(carved) { roll_alike(carved, @hidden) }
+  // A game ends in just one way.
+  claim not @is_lifted or @winner is none
 
 pub fn Game.new(hiding: Cup) -> Game {
   claim result.hidden == hiding.dice and result.clues == hiding.clues()
   claim every total: Int { not result.is_uncovered(total) }
-  claim result.coins_spent() == 0 and result.winner is none and result.hinted.is_empty()
+  claim result.coins_spent() == 0 and not result.is_over() and result.hinted.is_empty()
 
   prove every total: Int {
     hiding.clues().allows(total) or ways(hiding.dice, total) == 0
@@ -55,6 +59,7 @@ pub spec fn Game.hides(self, hiding: Cup) -> Bool {
 }
 
 pub fn Game.is_won(self) -> Bool { @winner is not none }
+pub fn Game.is_over(self) -> Bool { @is_won() or @is_lifted }
 
 pub fn Game.coins_spent(self) -> Int {
   @asked.size * question_price + @misses.size * miss_price + @hinted.size * hint_price
@@ -81,7 +86,7 @@ pub fn Game.hint_cost_a_star(self, par_coins: Int) -> Bool {
 // A guess that first went wrong at some total was right at every lower one, so the player knows
 // those bars too.
 pub fn Game.is_uncovered(self, total: Int) -> Bool {
-  @is_won() or @asked.has(total) or @misses.any(miss => total <= miss)
+  @is_over() or @asked.has(total) or @misses.any(miss => total <= miss)
 }
 
 // The height of a bar, or none while it's covered.
@@ -93,9 +98,9 @@ pub fn Game.bar(self, total: Int) -> Int? {
 }
 
 pub fn Game.revealed(self) -> Dice? {
-  claim if @is_won() { result == @hidden } else { result is none }
+  claim if @is_over() { result == @hidden } else { result is none }
 
-  if @is_won() { @hidden } else { none }
+  if @is_over() { @hidden } else { none }
 }
 
 pub fn Game.ask(edit self, total: Int) {
@@ -115,8 +120,8 @@ pub fn Game.ask(edit self, total: Int) {
 
 pub fn Game.guess(edit self, carved: [Die]) -> Verdict {
   claim (result == :won) == roll_alike(carved, @hidden)
-  claim @is_won() == (old @is_won() or result == :won)
-  claim if result == :won and not old @is_won() {
+  claim @is_won() == (old @is_won() or (result == :won and not old @is_lifted))
+  claim if result == :won and not old @is_over() {
     @winner == carved
   } else {
     @winner == old @winner
@@ -153,7 +158,7 @@ pub fn Game.guess(edit self, carved: [Die]) -> Verdict {
 
   yours = Chart.of(carved)
   total = @chart.first_difference(yours) else {
-    if not @is_won() { @winner = carved }
+    if not @is_over() { @winner = carved }
     return :won
   }
 
@@ -165,7 +170,7 @@ pub fn Game.guess(edit self, carved: [Die]) -> Verdict {
 pub fn Game.charge_for_hint(edit self, trial: Bench) {
   require aim.is_possible(trial, @clues)
 
-  spec is_new = not old @is_won()
+  spec is_new = not old @is_over()
     and not (trial.finished() is some(set) and roll_alike(set, old @hidden))
     and not any paid in old @hinted { are_alike(paid, trial) }
 
@@ -175,8 +180,14 @@ pub fn Game.charge_for_hint(edit self, trial: Bench) {
   // It uncovers no bar, and never ends the game.
   claim identical(self, Game { ..old self, hinted: @hinted })
 
-  if @is_won() or hint.would_win(trial, @chart) { return }
+  if @is_over() or hint.would_win(trial, @chart) { return }
   if not @hinted.any(paid => paid.is_like(trial)) { @hinted.push(trial) }
+}
+
+pub fn Game.lift(edit self) {
+  claim identical(self, Game { ..old self, is_lifted: not old @is_won() })
+
+  if not @is_won() { @is_lifted = true }
 }
 
 spec fn Game.shows_more_than(self, before: Game) -> Bool {

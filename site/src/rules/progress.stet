@@ -10,7 +10,7 @@ import ./par
 import ./rulebook
 
 // A hint has the bench that it was asked about, from which her answer can be worked out again.
-pub type Move = ask(Int) | guess(Dice) | hint(Bench)
+pub type Move = ask(Int) | guess(Dice) | hint(Bench) | lift
 pub Move is Json
 
 // The bench is none until something has been carved. If a hint was the last thing to change it,
@@ -67,7 +67,7 @@ pub spec fn counts_as(kept: [Move], earlier: [Move], move: Move) -> Bool {
 }
 
 // What the dice maker had to say to the latest move.
-pub type Reply = greeting | count(total: Int, ways: Int) | miss(Miss) | hint(Bench) | win
+pub type Reply = greeting | count(total: Int, ways: Int) | miss(Miss) | hint(Bench) | win | lifted
 
 pub fn replay(hiding: Cup, moves: [Move]) -> (Game, Reply) {
   claim follows_rulebook(result.0, hiding, moves)
@@ -78,7 +78,7 @@ pub fn replay(hiding: Cup, moves: [Move]) -> (Game, Reply) {
     invariant follows_rulebook(played, hiding, moves[..at])
     invariant rulebook.is_true_reply(reply, hiding, moves[..at])
 
-    if played.is_won() { continue }
+    if played.is_over() { continue }
     match move {
       :ask(total) => {
         played.ask(total)
@@ -97,6 +97,10 @@ pub fn replay(hiding: Cup, moves: [Move]) -> (Game, Reply) {
         :won => :win
         :missed(miss) => :miss(miss)
       }
+      :lift => {
+        played.lift()
+        reply = :lifted
+      }
     }
   }
 
@@ -106,6 +110,7 @@ pub fn replay(hiding: Cup, moves: [Move]) -> (Game, Reply) {
 pub spec fn follows_rulebook(played: Game, hiding: Cup, moves: [Move]) -> Bool {
   played.hides(hiding)
     and played.is_won() == rulebook.is_won(hiding, moves)
+    and played.is_lifted == rulebook.is_lifted(hiding, moves)
     and (if played.winner is some(carved) { moves.has(:guess(carved)) and is_carvable(carved) })
     and played.coins_spent() == rulebook.bill(hiding, moves)
     and played.hinted == rulebook.paid_hints(hiding, moves)
@@ -135,7 +140,7 @@ pub fn the_bench_is_judged(hiding: Cup, so_far: Progress, trial: Bench) -> Proof
   after.guess(trial)
   (played, _) = replay(hiding, after.moves)
   proof_only(
-    rulebook.is_won(hiding, so_far.moves)
+    rulebook.is_over(hiding, so_far.moves)
       or (trial.shows(set)
         and played.winner == if roll_alike(set, hiding.dice) { some(set) } else { none })
   )
@@ -145,19 +150,21 @@ fn Progress.is_untouched(self) -> Bool { @moves.is_empty() and @bench is none }
 
 // Unlike `standing`, this doesn't work out par, so it's quick enough to ask of every saved game.
 pub fn Progress.is_unfinished(self, hiding: Cup) -> Bool {
-  claim result == ((@moves.size > 0 or @bench is not none) and not rulebook.is_won(hiding, @moves))
+  claim result == ((@moves.size > 0 or @bench is not none) and not rulebook.is_over(hiding, @moves))
 
-  not @is_untouched() and not replay(hiding, @moves).0.is_won()
+  not @is_untouched() and not replay(hiding, @moves).0.is_over()
 }
 
-pub type Standing = untouched | begun | solved(stars: Int)
+pub type Standing = untouched | begun | lifted | solved(stars: Int)
 
 pub fn Progress.standing(self, hiding: Cup) -> Standing {
   claim (result is :solved(_)) == rulebook.is_won(hiding, @moves)
+  claim (result == :lifted) == rulebook.is_lifted(hiding, @moves)
   claim (result == :untouched) == (@moves.is_empty() and @bench is none)
   claim if result is :solved(stars) { stars == replay(hiding, @moves).0.stars(par.of(hiding)) }
 
   if @is_untouched() { return :untouched }
   (played, _) = replay(hiding, @moves)
+  if played.is_lifted { return :lifted }
   if played.is_won() { :solved(played.stars(par.of(hiding))) } else { :begun }
 }

@@ -59,3 +59,17 @@ test score {
   "1 _ / 1 _ _ _", 2 => (1, false)
   "1 3 / 1 2 2 4", 2 => (3, false)
 }
+
+test "lifting the cup shows everything and earns nothing, whatever moves come later" {
+  later = each(right_guess, wrong_at_7, Move.ask(9), hint_on("1 _ / 1 _ _ _"), Move.lift)
+  so_far = Progress { moves: [:ask(3), :lift, later] }
+  (played, reply) = replay(small_cup(), so_far.moves)
+  expect reply == :lifted and played.coins_spent() == 1 and played.stars(9) == 0
+  expect played.revealed() == small_cup().dice and played.bar(5) == 3
+  expect so_far.standing(small_cup()) == :lifted and not so_far.is_unfinished(small_cup())
+}
+
+test "a cup that's won can't be lifted" {
+  so_far = Progress { moves: [right_guess, :lift] }
+  expect so_far.standing(small_cup()) == :solved(3) and replay(small_cup(), so_far.moves).1 == :win
+}

@@ -9,8 +9,23 @@ pub spec fn wins(hiding: Cup, move: Move) -> Bool {
   move is :guess(carved) and is_carvable(carved) and roll_alike(carved, hiding.dice)
 }
 
+pub spec fn is_over(hiding: Cup, moves: [Move]) -> Bool {
+  any move in moves { move == :lift or wins(hiding, move) }
+}
+
+// Whichever comes first, a winning guess or lifting the cup, is how the game ended.
 pub spec fn is_won(hiding: Cup, moves: [Move]) -> Bool {
-  any move in moves { wins(hiding, move) }
+  claim if result {
+    any move in moves { wins(hiding, move) }
+  }
+
+  last = moves.last() else return false
+  earlier = moves[..moves.size - 1]
+  if is_over(hiding, earlier) { is_won(hiding, earlier) } else { wins(hiding, last) }
+}
+
+pub spec fn is_lifted(hiding: Cup, moves: [Move]) -> Bool {
+  is_over(hiding, moves) and not is_won(hiding, moves)
 }
 
 pub spec fn agree_below(a: [Die], b: [Die], total: Int) -> Bool {
@@ -23,6 +38,7 @@ pub spec fn tells(hiding: Cup, move: Move, total: Int) -> Bool {
     :ask(asked) => asked == total
     :guess(carved) => is_carvable(carved) and agree_below(carved, hiding.dice, total)
     :hint(_) => false
+    :lift => true
   }
 }
 
@@ -38,7 +54,7 @@ pub spec fn is_news(hiding: Cup, earlier: [Move], move: Move) -> Bool {
 
 // What a question or a guess costs.
 pub spec fn price(hiding: Cup, earlier: [Move], move: Move) -> Int {
-  if wins(hiding, move) or not is_news(hiding, earlier, move) { return 0 }
+  if move == :lift or wins(hiding, move) or not is_news(hiding, earlier, move) { return 0 }
   if move is :ask(_) { 1 } else { 2 }
 }
 
@@ -65,7 +81,7 @@ pub spec fn paid_hints(hiding: Cup, moves: [Move]) -> [Bench] {
   paid = paid_hints(hiding, earlier)
   :hint(trial) = last else return paid
   is_paid_for = any other in paid { are_alike(other, trial) }
-  if is_won(hiding, earlier) or is_paid_for or not needs_hint(hiding, trial) { return paid }
+  if is_over(hiding, earlier) or is_paid_for or not needs_hint(hiding, trial) { return paid }
   paid + [trial]
 }
 
@@ -73,9 +89,10 @@ pub spec fn bill(hiding: Cup, moves: [Move]) -> Int {
   bill_for_bars(hiding, moves) + 2 * paid_hints(hiding, moves).size
 }
 
-// Until a win, the dice maker answers the latest move, and every number that she gives is exact.
+// Until the end, the dice maker answers the latest move, and every number that she gives is exact.
 pub spec fn is_true_reply(reply: Reply, hiding: Cup, moves: [Move]) -> Bool {
   if is_won(hiding, moves) { return reply == :win }
+  if is_lifted(hiding, moves) { return reply == :lifted }
   last = moves.last() else return reply == :greeting
   match last {
     :ask(asked) =>
@@ -90,6 +107,7 @@ pub spec fn is_true_reply(reply: Reply, hiding: Cup, moves: [Move]) -> Bool {
     :hint(trial) if not has_hidden_shape(hiding, trial) =>
       is_true_reply(reply, hiding, moves[..moves.size - 1])
     :hint(trial) => reply is :hint(about) and about == trial
+    :lift => reply == :lifted
   }
 }
 
@@ -98,8 +116,12 @@ pub proof fn a_repeat_is_free(hiding: Cup, moves: [Move], again: Move) {
   claim if moves.has(again) { bill(hiding, moves + [again]) == bill(hiding, moves) }
 }
 
-pub proof fn the_score_stands_after_a_win(hiding: Cup, moves: [Move], later: [Move]) {
-  claim if is_won(hiding, moves) { bill(hiding, moves + later) == bill(hiding, moves) }
+pub proof fn the_score_stands_once_it_ends(hiding: Cup, moves: [Move], later: [Move]) {
+  claim if is_over(hiding, moves) {
+    bill(hiding, moves + later) == bill(hiding, moves)
+      and paid_hints(hiding, moves + later) == paid_hints(hiding, moves)
+      and is_won(hiding, moves + later) == is_won(hiding, moves)
+  }
 }
 
 // Questions and guesses never cost more than two coins for each bar that they've shown.

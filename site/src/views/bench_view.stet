@@ -87,6 +87,7 @@ view HintButton() {
   if not play.can_hint {
     <p class="note hint-note">"Hints need dice shaped like the hidden ones."</p>
   }
+
   // A small screen can't show both the dice maker and the bench. A screen reader has heard her.
   <p class="echo" aria-hidden="true">
     if play.fresh_hint is some(given) { {words.of_hint(given)} }

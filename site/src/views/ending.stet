@@ -60,7 +60,9 @@ pub view Ending() {
       </div>
     </header>
     if play.game.hint_cost_a_star(play.par_coins) {
-      <p class="lost-star">"Taking a hint cost you a star: a game with a hint earns two at most."</p>
+      <p class="lost-star">
+        "Taking a hint cost you a star: a game with a hint earns two at most."
+      </p>
     }
     <p class="twin-count">{words.twins(@twin_count, @found_twin, play.game.clues)}</p>
     <div class="sets">

@@ -63,6 +63,7 @@ view CupCard(cup: CupId, mark: Str, detail: Text? = none, ...button) {
       match @standing {
         :untouched => ""
         :begun => " · begun"
+        :lifted => " · lifted"
         :solved(stars) => <span>" " <Stars count={stars}/></span>
       }
     </span>

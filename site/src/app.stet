@@ -14,11 +14,15 @@ import ./words
 // No game is erased until the player has said yes.
 claim before saved.erase(_) { dialog.confirm returned true }
 
+// Nor is any given up.
+claim before saved.lift(_) { dialog.confirm returned true }
+
 // Only saved.stet writes to the browser's storage.
 claim never uses Storage.set except [
   saved.ask,
   saved.guess,
   saved.ask_for_hint,
+  saved.lift,
   saved.keep_bench,
   saved.erase,
 ]
@@ -49,7 +53,7 @@ view Page() {
         </section>
       </div>
       <div class="workshop">
-        if play.game.is_won() { <Ending/> } else { <BenchView/> }
+        if play.game.is_over() { <Ending/> } else { <BenchView/> }
         <SumsView/>
       </div>
     </main>

@@ -61,8 +61,13 @@ pub live spot = if @picked is some(picked) and @trial.has(picked) {
   @trial.blanks().first() else Spot { die: 0, side: 0 }
 }
 
-// The ending's sets, and which of them is laid on the chart.
-pub live relatives = if @game.winner is some(winner) { family.of(@puzzle.cup, winner) } else { [] }
+// The ending's sets, and which of them is laid on the chart. A lifted game has no "Your twin".
+pub live relatives = if @game.revealed() is some(hidden) {
+  family.of(@puzzle.cup, @game.winner else hidden)
+} else {
+  []
+}
+
 pub live examined = @picked_relative else @relatives.find_where(it => it.role == :yours) else 0
 
 // The dice whose chart lies on top of the hidden one.
@@ -78,9 +83,9 @@ task complete_address {
 
 fn address_of(cup: CupId) -> Href { "?cup={cup.code()}" }
 
-// Another tab can win the cup too, or start it over.
+// Another tab can end the game too, or start it over.
 task tidy_table {
-  restart on @id, @game.winner
+  restart on @id, @game.winner, @game.is_lifted
 
   @history.clear()
   @picked = none
@@ -121,10 +126,12 @@ pub fn examine(relative: Int) { @picked_relative = relative }
 
 pub fn ask(total: Int) {
   point_at(total)
-  if not @game.is_won() { saved.ask(@id, total) }
+  if not @game.is_over() { saved.ask(@id, total) }
 }
 
 pub fn guess() { saved.guess(@id, @trial) }
+
+pub fn lift() { saved.lift(@id) }
 
 pub fn ask_for_hint() {
   before = copy @trial

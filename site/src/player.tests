@@ -41,6 +41,11 @@ pub fn take_hint(tab: BrowserTab) -> Text {
   bench(tab).replace("blank", "_")
 }
 
+pub fn lift(tab: BrowserTab) {
+  tab.click("Lift the cup")
+  tab.click("Show me the dice")
+}
+
 // Asks about every total, and returns the answers.
 pub fn uncover_all(tab: BrowserTab) -> Text {
   for total in tab.texts(css(".total")) { tab.click("Ask about {total}") }

@@ -61,6 +61,7 @@ pub fn ask_for_hint(id: CupId, trial: Bench) {
   change(id, it => it.ask_for_hint(id.puzzle().cup, trial))
 }
 
+pub fn lift(id: CupId) { change(id, it => it.record(:lift)) }
 pub fn keep_bench(id: CupId, trial: Bench) { change(id, it => it.keep_bench(trial)) }
 pub fn erase(id: CupId) { change(id, it => it = Progress {}) }
 

@@ -38,7 +38,7 @@ footer button { flex: none; min-height: 2.6rem; }
 }
 
 .rack { display: flex; flex-wrap: wrap; align-items: center; gap: 0.3rem 0.5rem; }
-.hint { min-height: 38px; margin-inline-start: auto; border-color: #ffffff38; background: #ffffff1c; }
+.hint { min-height: 38px; margin-inline-start: auto; background: #ffffff1c; }
 .hint-note { width: 100%; text-align: end; }
 .echo { display: none; width: 100%; font: italic 1.05rem / 1.25 var(--font-heading); }
 

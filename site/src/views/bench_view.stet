@@ -62,7 +62,7 @@ pub view BenchView() {
 // On a small screen, the dice maker's answer would be out of sight.
 fn guess() {
   play.guess()
-  if play.game.is_won() { Window.focus("ending-title") }
+  if play.game.is_over() { Window.focus("ending-title") }
   if play.reply is :miss(miss) {
     play.point_at(miss.total)
     Window.scroll_into_view("total-{miss.total}")

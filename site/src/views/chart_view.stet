@@ -30,7 +30,7 @@ pub view ChartView() {
       <span>"Total"</span>
       <span class="key-hidden">"Hidden"</span>
       <span class="key-yours">
-        if play.game.is_won() { "Picked" } else { "Yours" }
+        if play.game.is_over() { "Picked" } else { "Yours" }
       </span>
     </div>
     <div class="totals">

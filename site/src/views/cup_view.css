@@ -2,7 +2,7 @@
 hgroup { display: grid; gap: 0; }
 h2 { font-size: 1.7rem; line-height: 1.15; outline: none; }
 
-.scene { width: 100%; max-width: 270px; margin-inline: auto; overflow: visible; }
+.scene { width: 100%; max-width: 230px; margin-inline: auto; overflow: visible; }
 .shadow { fill: #0006; filter: blur(5px); }
 .band { fill: #2a1006; opacity: 0.75; }
 .stitches { fill: none; stroke: #f0cf96; stroke-width: 1.5; stroke-dasharray: 5 4; opacity: 0.8; }
@@ -34,6 +34,7 @@ h2 { font-size: 1.7rem; line-height: 1.15; outline: none; }
 .coin.spent { background: var(--brass); box-shadow: inset 0 0 0 2px #0004; animation: drop 0.3s; }
 .coin.over-par { background: #d4794a; }
 .tally { font-size: 0.9rem; font-weight: 600; }
+.lift { justify-self: center; background: #ffffff1c; }
 
 @keyframes drop {
   from { translate: 0 -12px; opacity: 0; }
@@ -43,6 +44,7 @@ h2 { font-size: 1.7rem; line-height: 1.15; outline: none; }
   .cup-side { grid-template-columns: minmax(110px, 30%) 1fr; gap: 0.3rem 0.8rem; text-align: start; }
   .scene { grid-row: 1 / 4; align-self: center; }
   .coins { justify-content: start; }
+  .lift { grid-column: 2; justify-self: start; }
   h2 { font-size: 1.4rem; }
   .clues { font-size: 0.8rem; }
 }

@@ -1,4 +1,5 @@
 // The cup on the table, and what's known about it.
+import widgets/dialog
 import ../play
 import ../rules/dice { Dice }
 import ../rules/game { question_price }
@@ -11,7 +12,7 @@ pub view CupView() {
       <p class="eyebrow">{play.id.caption()}</p>
       <h2 id="cup-title" tabindex="-1">{play.puzzle.title}</h2>
     </hgroup>
-    <svg class="scene" class.lifted={play.game.is_won()} viewBox="0 0 280 190" aria-hidden="true">
+    <svg class="scene" class.lifted={play.game.is_over()} viewBox="0 0 280 190" aria-hidden="true">
       <ellipse class="shadow" cx="146" cy="168" rx="92" ry="17"/>
       if play.game.revealed() is some(hidden) { <Spread hidden={hidden}/> }
       <LeatherCup/>
@@ -22,7 +23,37 @@ pub view CupView() {
       <li>"No face is above {play.game.clues.top}"</li>
     </ul>
     <Purse spent={play.game.coins_spent()} par={play.par_coins}/>
+    <LiftButton/>
   </section>
+}
+
+view LiftButton() {
+  var is_asking = false
+
+  task offer_to_lift {
+    run while @is_asking and not play.game.is_over()
+
+    is_sure = await dialog.confirm(
+      "Lift the cup?",
+      detail: "You'll see the dice, but the game will end with no stars.",
+      accept: "Show me the dice",
+      is_destructive: true,
+    )
+    if is_sure { play.lift() } else { @is_asking = false }
+  }
+
+  // The question and its button go when the game ends, whether here or in another tab.
+  task go_to_ending {
+    run while @is_asking and play.game.is_over()
+
+    @is_asking = false
+    Window.focus("ending-title")
+    Window.scroll_into_view("cup-title")
+  }
+
+  if not play.game.is_over() {
+    <button type="button" class="small lift" on.click={@is_asking = true}>"Lift the cup"</button>
+  }
 }
 
 // There's a slot for each coin up to par.
@@ -34,7 +65,7 @@ view Purse(spent: Int, par: Int) {
       }
     </div>
     <p class="tally">"{words.coins(spent)} spent · par is {par}"</p>
-    if not play.game.is_won() {
+    if not play.game.is_over() {
       <p class="note">"A question costs {words.coins(question_price)}."</p>
     }
   </div>

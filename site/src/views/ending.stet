@@ -31,9 +31,10 @@ pub view Ending() {
   task offer_replay {
     run while @is_offering_replay
 
+    lost = if play.game.is_won() { "your stars for it" } else { "this game" }
     is_sure = await dialog.confirm(
       "Play this cup again?",
-      detail: "It will hide the same dice, and your stars for it will be erased.",
+      detail: "It will hide the same dice, and {lost} will be erased.",
       accept: "Cover the dice",
     )
     if is_sure { play.start_over() }
@@ -49,9 +50,15 @@ pub view Ending() {
   <section class="panel ending" aria-label="The ending" tabindex="-1">
     <header>
       <h2 id="ending-title" tabindex="-1">
-        if @found_twin { "You carved a twin!" } else { "You found the very dice!" }
+        if play.game.is_lifted {
+          "You lifted the cup"
+        } else if @found_twin {
+          "You carved a twin!"
+        } else {
+          "You found the very dice!"
+        }
       </h2>
-      <Stars count={play.game.stars(play.par_coins)}/>
+      if play.game.is_won() { <Stars count={play.game.stars(play.par_coins)}/> }
       <div class="onward">
         <button type="button" class="ghost" on.click={@is_offering_replay = true}>
           "Play it again"

@@ -6,7 +6,7 @@ import ../words
 
 pub view SumsView() {
   // The bench's blank faces keep their places, so that the table fills in as they're carved.
-  live set = if play.game.is_won() {
+  live set = if play.game.is_over() {
     play.overlaid.map(die => die.map(face => some(face)))
   } else {
     play.trial.dice

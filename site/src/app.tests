@@ -314,6 +314,14 @@ test "the help's example shows as many ways as it says" {
   expect tab.count(css(".way")) == 0
 }
 
+test "the help explains hints and lifting the cup" {
+  tab = open_tab("/")
+  tab.click("How to play")
+  expect tab.texts(css(".stuck h3")) == ["Stuck? Ask for a hint", "Or lift the cup"]
+  expect tab.has_text(css(".stuck"), "costs 2 coins, and a game with one earns two stars at most")
+  expect tab.has_text(css(".stuck"), "ends the game with no stars")
+}
+
 test "the largest cup and its ending fit a phone" {
   tab = open_tab("/?cup=12")
   tab.resize(360, 740)

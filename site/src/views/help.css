@@ -1,4 +1,5 @@
 .help { display: grid; grid-template-columns: repeat(auto-fit, minmax(250px, 1fr)); gap: 1.2rem 1.8rem; }
+.stuck { margin-block: 1.2rem; }
 section { display: grid; gap: 0.6rem; align-content: start; }
 h3 { color: var(--brass); font-size: 1.2rem; }
 .note { margin-top: 0.7rem; }

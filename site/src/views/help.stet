@@ -1,6 +1,6 @@
 // How to play.
 import ../rules/dice { Die }
-import ../rules/game { miss_price, question_price }
+import ../rules/game { hint_price, miss_price, question_price }
 import ../words
 import ./faces { DieRow }
 
@@ -35,6 +35,23 @@ pub view Help() {
       </p>
       <p>
         "A wrong guess reveals the lowest total where the charts disagree, and uncovers the bars up to there. It costs {words.coins(miss_price)}, unless you'd seen them all."
+      </p>
+    </section>
+  </div>
+  <div class="help stuck">
+    <section>
+      <h3>"Stuck? Ask for a hint"</h3>
+      <p>
+        "Your dice need the clues' numbers of faces, in any order. The dice maker picks the winning dice that are closest to yours, and rubs out the faces that don't fit them. If they all fit, she carves one more."
+      </p>
+      <p>
+        "A hint costs {words.coins(hint_price)}, and a game with one earns two stars at most. It's free if you've paid for one on the same faces, and so is hearing that your dice will do. Undo takes back her change, but not the coins."
+      </p>
+    </section>
+    <section>
+      <h3>"Or lift the cup"</h3>
+      <p>
+        "That shows you the hidden dice and their twins, and ends the game with no stars. It costs no coins, and you're asked first. You can still play the cup again."
       </p>
     </section>
   </div>

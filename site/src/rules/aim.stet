@@ -1,5 +1,6 @@
 // The winning dice that the dice maker's hints lead toward.
 import ./bench { Bench, Spot, TrialDie }
+import ./chart { Chart }
 import ./cup { Clues, Cup }
 import ./dice { Dice, Die, roll_alike, shape }
 import ./twins
@@ -37,14 +38,13 @@ pub fn misfits(trial: Bench, aim: [Die]) -> List<Spot> {
 fn winners(hiding: Cup, sides: [Int]) -> List<Dice> {
   claim every set in result { shape(set) == sides and roll_alike(set, hiding.dice) }
 
-  ([hiding.dice] + twins.find(hiding))
+  target = Chart.of(hiding.dice)
+  twins.candidates_shaped(target, sides.sorted())
     .flat_map(set => orders(set))
-    .filter(set => shape(set) == sides)
+    .filter(set => shape(set) == sides and target.first_difference(Chart.of(set)) is none)
 }
 
 fn orders(set: [Die]) -> List<Dice> {
-  claim every order in result { is_permutation(order, set) }
-
   match set {
     [a, b] => [[a, b], [b, a]]
     [a, b, c] => [[a, b, c], [a, c, b], [b, a, c], [b, c, a], [c, a, b], [c, b, a]]

@@ -33,14 +33,22 @@ fn candidates(hiding: Cup) -> List<Dice> {
   target = Chart.of(own)
   var found = List<Dice>()
   for sides in shapes(own.size, combinations(shape(own)), min_sides).reversed() {
-    search.explore(target, Clues { sides, top: max_face }, (set, so_far) => {
-      if not so_far.fits_under(target) { return false }
-      if shape(set) == sides { found.push(set) }
-      true
-    })
+    found.append(candidates_shaped(target, sides))
   }
 
   found.sorted_by(set => shape(set) != shape(own))
+}
+
+// The sets of one shape that the search proposes for a chart. Its caller has to check them.
+pub fn candidates_shaped(target: Chart, sides: [Int]) -> List<Dice> {
+  var found = List<Dice>()
+  search.explore(target, Clues { sides, top: max_face }, (set, so_far) => {
+    if not so_far.fits_under(target) { return false }
+    if shape(set) == sides { found.push(set) }
+    true
+  })
+
+  found
 }
 
 // The ways for `count` dice, each with at least `least` sides, to have this many combinations.

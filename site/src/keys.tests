@@ -104,13 +104,19 @@ test "digits, left and right reach the faces from any of the bench's buttons" {
   expect tab.is_focused(face)
 }
 
-type Screen = winning_bench | folded_ending | replay_question | shelf | help
+type Screen = winning_bench | lift_question | folded_ending | replay_question | shelf | help
 
 fn open_screen(screen: Screen, browser: Str) -> BrowserTab {
   if screen == :winning_bench {
     tab = open_tab("/", browser: browser)
     carve(tab, [3, 2, 4])
     tab.focus("How to play")
+    return tab
+  }
+
+  if screen == :lift_question {
+    tab = open_tab("/", browser: browser)
+    tab.click("Lift the cup")
     return tab
   }
 

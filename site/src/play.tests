@@ -10,11 +10,14 @@ type Numbers = List<List<Int>>
 data Model {
   hidden: Numbers,
   top: Int,
+  par: Int,
   known: Set<Int> = Set(),
   coins: Int = 0,
+  hinted: Set<Numbers> = Set(),
   is_won: Bool = false,
+  is_lifted: Bool = false,
   reply: Text = "",
-  guessed: Numbers? = none,
+  carved: Numbers? = none,
 }
 
 fn totals(set: Numbers) -> List<Int> {
@@ -37,8 +40,10 @@ fn Model.uncover(edit self, bars: [Int], price: Int) {
   for total in bars { @known.add(total) }
 }
 
+fn Model.is_over(self) -> Bool { @is_won or @is_lifted }
+
 fn Model.ask(edit self, total: Int) {
-  if @is_won { return }
+  if @is_over() { return }
   @uncover([total], 1)
   @reply = match count(@hidden, total) {
     0 => "There's no way at all for my dice to make {total}."
@@ -47,7 +52,7 @@ fn Model.ask(edit self, total: Int) {
 }
 
 fn Model.guess(edit self, set: Numbers) {
-  @guessed = set
+  @carved = set
   for total in 0..=72 {
     (hers, yours) = (count(@hidden, total), count(set, total))
     if hers == yours { continue }
@@ -58,6 +63,37 @@ fn Model.guess(edit self, set: Numbers) {
 
   @uncover(@columns(), 0)
   @is_won = true
+}
+
+fn Model.can_hint(self, set: Numbers) -> Bool {
+  set.map(die => die.size).sorted() == @hidden.map(die => die.size).sorted()
+}
+
+// Dice of the right shape are at most one face from winning here. Returns whether she changes them.
+fn Model.hint(edit self, set: Numbers) -> Bool {
+  if totals(set).sorted() == totals(@hidden).sorted() {
+    @reply = "Those dice will do. Guess them."
+    return false
+  }
+
+  faces = set.map(die => die.sorted())
+  if not @hinted.has(faces) { @coins += 2 }
+  @hinted.add(faces)
+  @reply = "I've rubbed out 1 face. Carry on from there."
+  true
+}
+
+fn Model.lift(edit self) {
+  @uncover(@columns(), 0)
+  @is_lifted = true
+  @reply = "Here they are. Better luck with the next cup."
+  @carved = @hidden
+}
+
+fn Model.stars(self) -> List<Text> {
+  if not @is_won { return [] }
+  if @coins <= @par and @hinted.is_empty() { return ["★★★"] }
+  if @coins * 2 <= @par * 3 { ["★★☆"] } else { ["★☆☆"] }
 }
 
 fn Model.advice(self, set: Numbers) -> Text {
@@ -84,12 +120,13 @@ fn Model.expect_on(self, tab: BrowserTab) {
   expect tab.count(css(".block")) == totals(@hidden).count(total => @known.has(total))
   expect tally(tab).starts_with("{@coins.with_noun("coin", "coins")} spent ")
   expect tab.count(css(".coin.spent")) == @coins
-  expect tab.count(css(".found")) == if @is_won { @hidden.sum(die => die.size) } else { 0 }
+  expect tab.count(css(".found")) == if @is_over() { @hidden.sum(die => die.size) } else { 0 }
+  expect tab.texts(css(".stars")) == @stars()
   expect @is_won or @reply == "" or speech(tab) == @reply
-  set = @guessed else return
+  set = @carved else return
   expect your_row(tab) == @columns().map(total => "{count(set, total)}").join(" ")
   expect tab.texts(css(".sum")).sorted() == totals(set).map(total => "{total}").sorted()
-  expect @is_won or tab.texts(css(".advice")) == [@advice(set)]
+  expect @is_over() or tab.texts(css(".advice")) == [@advice(set)]
 }
 
 // Reshapes the bench as `set`, and carves each face that differs.
@@ -112,7 +149,17 @@ type Digit = Int where 1 <= it <= 9
 
 // Dice that are picked freely go wrong at once, so most of these are close to the hidden ones.
 type Trial = exact | recut(die: u8, side: u8, Digit) | extra_face(die: u8, Digit) | other_die(Digit)
-type Step = ask(column: u8) | guess(Trial) | guess_again | reload | change_tab | change_cup
+
+type Step =
+  | ask(column: u8)
+  | guess(Trial)
+  | guess_again
+  | hint(Trial)
+  | lift
+  | reload
+  | change_tab
+  | change_cup
+
 type Steps = List<Step> where it.size <= 6
 
 fn Trial.of(self, hidden: Numbers) -> Numbers {
@@ -133,8 +180,8 @@ fn Trial.of(self, hidden: Numbers) -> Numbers {
 fn play_out(steps: [Step]) {
   codes = ["7", "2"]
   var games = [
-    Model { hidden: [[1, 4], [1, 2, 2], [1, 3, 5]], top: 5 },
-    Model { hidden: [[1, 2, 2], [1, 4, 4]], top: 5 },
+    Model { hidden: [[1, 4], [1, 2, 2], [1, 3, 5]], top: 5, par: 7 },
+    Model { hidden: [[1, 2, 2], [1, 4, 4]], top: 5, par: 4 },
   ]
 
   var cup = 0, active = 0
@@ -148,15 +195,29 @@ fn play_out(steps: [Step]) {
         tab.click(css("#total-{total}"))
         games[cup].ask(total)
       }
-      :guess(trial) => if not games[cup].is_won {
+      :guess(trial) => if not games[cup].is_over() {
         set = trial.of(games[cup].hidden)
         carve_set(tab, set)
         tab.click("Guess these dice")
         games[cup].guess(set)
       }
-      :guess_again => if not games[cup].is_won and games[cup].guessed is some(set) {
+      :guess_again => if not games[cup].is_over() and games[cup].carved is some(set) {
         tab.click("Guess these dice")
         games[cup].guess(set)
+      }
+      :hint(trial) => if not games[cup].is_over() {
+        set = trial.of(games[cup].hidden)
+        carve_set(tab, set)
+        games[cup].carved = set
+        expect tab.is_enabled("Ask for a hint") == games[cup].can_hint(set)
+        if games[cup].can_hint(set) {
+          tab.click("Ask for a hint")
+          if games[cup].hint(set) { tab.click("Undo") }
+        }
+      }
+      :lift => if not games[cup].is_over() {
+        player.lift(tab)
+        games[cup].lift()
       }
       :reload => tab.reload()
       :change_tab => active = 1 - active
@@ -181,8 +242,10 @@ test "two tabs show what the model does, through a game with every kind of move"
     :guess(:other_die(1)),
     :ask(3),
     :guess(:recut(2, 1, 4)),
+    :hint(:recut(2, 1, 4)),
     :change_tab,
     :ask(9),
+    :hint(:recut(2, 1, 4)),
     :guess_again,
     :change_cup,
     :guess(:other_die(2)),
@@ -193,5 +256,10 @@ test "two tabs show what the model does, through a game with every kind of move"
     :guess(:recut(2, 2, 6)),
     :guess(:exact),
     :ask(12),
+    :change_cup,
+    :hint(:exact),
+    :lift,
+    :change_tab,
+    :ask(7),
   ])
 }

@@ -4,6 +4,7 @@ import ./benches { bench_of, bench_text, parse_bench }
 import ./dice { Dice, Die, shape }
 import ./every_set { every_set, real_cups, rolls }
 import ./shelf
+import ./twins
 
 fn hinted(cup: Int, before: Str) -> Text {
   trial = parse_bench(before)
@@ -144,5 +145,17 @@ test "hints alone solve every real cup from a fresh bench, and rub nothing out" 
     }
 
     expect of(hiding, trial) == :will_do and rolls(trial.carved()) == rolls(hiding.dice)
+  }
+}
+
+test "a real cup's twin that lacks one face is finished, and never rubbed out" {
+  set_time_limit(120s)
+  for hiding in real_cups() {
+    for twin in twins.find(hiding) {
+      if shape(twin).sorted() != shape(hiding.dice).sorted() { continue }
+      var trial = bench_of(twin.reversed().map(die => die.reversed().map(face => some(face))))
+      trial.apply(:carve(Spot { die: 0, side: 0 }, none))
+      expect rolls(of(hiding, trial).applied_to(trial).carved()) == rolls(hiding.dice)
+    }
   }
 }

@@ -102,9 +102,19 @@ pub fn Bench.at(self, spot: Spot) -> Face? { @dice[spot.die][spot.side] }
 
 // In reading order.
 pub fn Bench.spots(self) -> List<Spot> {
+  claim every spot: Spot { result.has(spot) == @has(spot) }
+
   var found = List<Spot>()
   for die, faces in @dice {
-    for side in 0..faces.size { found.push(Spot { die, side }) }
+    invariant every spot: Spot { found.has(spot) == (@has(spot) and spot.die < die) }
+
+    for side in 0..faces.size {
+      invariant every spot: Spot {
+        found.has(spot) == (@has(spot) and (spot.die, spot.side) < (die, side))
+      }
+
+      found.push(Spot { die, side })
+    }
   }
 
   found
@@ -153,6 +163,16 @@ fn has_same_faces(a: TrialDie, b: TrialDie) -> Bool {
 
 pub spec fn are_alike(a: Bench, b: Bench) -> Bool {
   a.dice.size == b.dice.size and every i in 0..a.dice.size { is_permutation(a.dice[i], b.dice[i]) }
+}
+
+// Whether filling its blanks, if it has any, could give these dice face for face.
+pub spec fn Bench.can_become(self, set: [Die]) -> Bool {
+  set.size == @dice.size and every die in 0..set.size { can_become(@dice[die], set[die]) }
+}
+
+pub spec fn can_become(carved: TrialDie, faces: Die) -> Bool {
+  faces.size == carved.size
+    and every side in 0..faces.size { carved[side] is none or carved[side] == faces[side] }
 }
 
 // Whether the bench has just these dice, face for face.

@@ -46,6 +46,13 @@ pub fn Progress.ask_for_hint(edit self, hiding: Cup, trial: Bench) {
     identical(self, old self)
   }
 
+  // The bench that's saved wins, or can win by filling its blanks.
+  claim if rulebook.needs_hint(hiding, trial) {
+    @bench is some(after) and hint.can_win(after, hiding)
+  } else {
+    @bench == old @bench
+  }
+
   if not aim.is_possible(trial, hiding.clues()) { return }
   @record(:hint(trial))
   given = hint.of(hiding, trial)
@@ -127,6 +134,23 @@ pub proof fn no_move_is_lost(hiding: Cup, kept: [Move], earlier: [Move], move: M
   claim if replay(hiding, kept) returns (played, reply) {
     follows_rulebook(played, hiding, earlier + [move])
       and rulebook.is_true_reply(reply, hiding, earlier + [move])
+  }
+}
+
+// The dice are shown only after a winning guess or a lift, and nothing earns a star after a lift.
+pub proof fn a_look_earns_nothing(hiding: Cup, moves: [Move], at: Int, par_coins: Int) {
+  claim if replay(hiding, moves) returns (played, _) and played.revealed() is not none {
+    any move in moves { move == :lift or rulebook.wins(hiding, move) }
+  }
+
+  spec gave_up =
+    0 <= at < moves.size and moves[at] == :lift and not rulebook.is_won(hiding, moves[..at])
+  claim if gave_up and replay(hiding, moves) returns (played, _) {
+    played.is_lifted and played.stars(par_coins) == 0
+  }
+
+  if gave_up {
+    rulebook.the_score_stands_once_it_ends(hiding, moves[..=at], moves[at + 1..])
   }
 }
 

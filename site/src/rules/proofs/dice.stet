@@ -47,7 +47,7 @@ proof fn order_of_dice_is_ignored(a: [Die], b: [Die], total: Int) {
   }
 }
 
-proof fn order_of_faces_is_ignored(a: [Die], b: [Die], total: Int) {
+pub proof fn order_of_faces_is_ignored(a: [Die], b: [Die], total: Int) {
   require a.size == b.size and every i in 0..a.size { is_permutation(a[i], b[i]) }
 
   claim ways(a, total) == ways(b, total)

@@ -132,7 +132,6 @@ fn lined_up(faces: Die, carved: TrialDie) -> Die {
     }
 
     invariant spare.size == kept[side..].count_of(none)
-    invariant can_become(kept[..side], lined)
 
     lined.push(face else spare.remove(0))
   }

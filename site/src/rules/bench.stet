@@ -106,8 +106,6 @@ pub fn Bench.spots(self) -> List<Spot> {
 
   var found = List<Spot>()
   for die, faces in @dice {
-    invariant every spot: Spot { found.has(spot) == (@has(spot) and spot.die < die) }
-
     for side in 0..faces.size {
       invariant every spot: Spot {
         found.has(spot) == (@has(spot) and (spot.die, spot.side) < (die, side))

@@ -69,7 +69,6 @@ pub fn Hint.applied_to(self, trial: Bench) -> Bench {
   var after = copy trial
   spots = @spots()
   for done, spot in spots {
-    invariant after.sides() == trial.sides()
     invariant every die, faces in after.dice {
       every side, face in faces {
         face == if spots[..done].has(Spot { die, side }) { cut } else { trial.dice[die][side] }

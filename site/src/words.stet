@@ -4,6 +4,7 @@ import ./rules/cup { Clues }
 import ./rules/dice { in_order }
 import ./rules/game { Game }
 import ./rules/hint { Hint }
+import ./rules/picture { Picture }
 import ./rules/progress { Reply }
 import ./rules/shelf { Puzzle }
 
@@ -47,6 +48,12 @@ pub fn of_hint(given: Hint) -> Text {
     :carve(spot, face) => "I've carved {face} on die {spot.die + 1}."
     :will_do => "Those dice will do. Guess them."
   }
+}
+
+// Many screen readers would skip a "?", and the counts after it would seem to be for lower totals.
+pub fn of_picture(drawn: Picture) -> Text {
+  counts = drawn.counts.map(count => if count is some(shown) { "{shown}" } else { "covered" })
+  "Chart from {drawn.lowest}: {counts.join(" ")}"
 }
 
 pub fn advice(given: Advice) -> Text {

@@ -4,8 +4,10 @@ import locale
 import ../play
 import ../rules/cup_id { CupId, ShelfNumber }
 import ../rules/maker { Grade }
+import ../rules/picture { Picture }
 import ../rules/shelf
 import ../saved
+import ../words
 import ./stars { Stars }
 
 pub view ShelfView(on.choose: CupId) {
@@ -50,9 +52,17 @@ pub view ShelfView(on.choose: CupId) {
 // Without a `detail`, it gives the shape of the dice.
 view CupCard(cup: CupId, mark: Str, detail: Text? = none, ...button) {
   live puzzle = cup.puzzle()
-  live standing = saved.progress_of(cup).standing(@puzzle.cup)
+  live so_far = saved.progress_of(cup)
+  live standing = @so_far.standing(@puzzle.cup)
+  live drawn = picture.of(@puzzle.cup, @so_far.moves)
 
-  <button type="button" class="plain cup-card" aria-current={if cup == play.id { "true" }} ...>
+  <button
+    type="button"
+    class="plain cup-card"
+    aria-current={if cup == play.id { "true" }}
+    aria-description={@drawn.map(it => words.of_picture(it))}
+    ...
+  >
     <svg viewBox="0 0 40 40" aria-hidden="true" class.solved={@standing is :solved(_)}>
       <path d="M10 4 Q20 0 30 4 L36 35 Q20 42 4 35 Z"/>
       <text x="20" y="27">{mark}</text>
@@ -67,7 +77,28 @@ view CupCard(cup: CupId, mark: Str, detail: Text? = none, ...button) {
         :solved(stars) => <span>" " <Stars count={stars}/></span>
       }
     </span>
+    if @drawn is some(drawn) { <LittleChart drawn={drawn}/> }
   </button>
+}
+
+// Each place is a unit wide, and each way to make its total is a unit high.
+view LittleChart(drawn: Picture) {
+  live top = max(drawn.tallest, 1)
+
+  <svg
+    class="picture"
+    viewBox="0 0 {drawn.counts.size} {@top}"
+    preserveAspectRatio="none"
+    aria-hidden="true"
+  >
+    for place, count in drawn.counts key place {
+      x = F64(place) + 0.1
+      <rect class="place" class.covered={count is none} x={x} width="0.8" height={@top}/>
+      if count is some(ways) and ways > 0 {
+        <rect class="bar" x={x} y={@top - ways} width="0.8" height={ways}/>
+      }
+    }
+  </svg>
 }
 
 fn sides_text(sides: [Int]) -> Text { sides.map(count => "d{count}").join(" + ") }

@@ -47,7 +47,9 @@ view Page() {
         <section id="board" class="panel board" aria-label="The chart">
           <div class="maker">
             <p class="eyebrow">"The dice maker"</p>
-            <p class="speech" role="status">{words.speech(play.reply, play.game, play.puzzle)}</p>
+            <p class="speech" role="status">
+              {words.speech(play.reply, play.game, play.puzzle, play.is_hint_outdated)}
+            </p>
           </div>
           <ChartView/>
         </section>

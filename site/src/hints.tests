@@ -7,6 +7,9 @@ with test_tabs
 const shape_note = "Hints need dice shaped like the hidden ones."
 const lost_star = "Taking a hint cost you a star: a game with a hint earns two at most."
 
+const will_do = "Those dice will do. Guess them."
+const changed = "You've changed your dice since I looked."
+
 fn stars(tab: BrowserTab) -> Text { tab.texts(css(".ending .stars")).join(" ") }
 
 test "hints carve the lowest number first, uncover nothing, and are free once the dice will do" {
@@ -90,6 +93,41 @@ test "dice that will do leave no step to undo, and a hint keeps the earlier step
   }
 
   expect tab.is_disabled("Undo")
+}
+
+test "she takes back her approval when a face is recarved, and Undo restores it" {
+  tab = open_tab("/")
+  carve(tab, [3, 2, 4])
+  tab.click("Ask for a hint")
+  expect speech(tab) == will_do and tally(tab).starts_with("0 coins spent")
+  tab.press_in("Die 1, face 2: 3", "4")
+  expect speech(tab) == changed and tally(tab).starts_with("0 coins spent")
+  expect tab.texts(css(".echo")).is_empty()
+  tab.click("Undo")
+  expect speech(tab) == will_do and tally(tab).starts_with("0 coins spent")
+}
+
+test "any other bench counts as changed, in every tab and after a reload, until the next move" {
+  (tab, other) = (open_tab("/"), open_tab("/"))
+  carve(tab, [3, 2, 4])
+  tab.click("Ask for a hint")
+  match each("reorder", "Erase this face", "Clear", "Add a die", "Add a face to die 1") {
+    "reorder" => set_bench(other, "3 1")
+    button => other.click(button)
+  }
+
+  expect speech(tab) == changed and speech(other) == changed
+  tab.reload()
+  expect speech(tab) == changed
+  tab.click("Ask about 5")
+  expect speech(tab) == "My dice make 5 in exactly 2 ways."
+}
+
+test "a hint that changed the bench stands after more carving" {
+  tab = open_tab("/")
+  tab.click("Ask for a hint")
+  carve(tab, [3, 4])
+  expect bench(tab) == "1 3 / 1 2 4" and speech(tab) == "I've carved 2 on die 2."
 }
 
 test "two tabs share a hint, and neither pays for it again" {

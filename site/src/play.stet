@@ -54,6 +54,8 @@ pub live fresh_hint = if @answered is some((asked, given)) and given.applied_to(
   none
 }
 
+pub live is_hint_outdated = @answered is some((asked, given)) and given.is_outdated(asked, @trial)
+
 // The face that the next cut goes on. The one that was picked may since have been taken off.
 pub live spot = if @picked is some(picked) and @trial.has(picked) {
   picked

@@ -5,6 +5,8 @@ import ./player { hidden_row, speech, tally, your_row }
 
 with test_tabs
 
+const will_do = "Those dice will do. Guess them."
+
 type Numbers = List<List<Int>>
 
 data Model {
@@ -18,6 +20,7 @@ data Model {
   is_lifted: Bool = false,
   reply: Text = "",
   carved: Numbers? = none,
+  approved: Numbers? = none,
 }
 
 fn totals(set: Numbers) -> List<Int> {
@@ -72,7 +75,8 @@ fn Model.can_hint(self, set: Numbers) -> Bool {
 // Dice of the right shape are at most one face from winning here. Returns whether she changes them.
 fn Model.hint(edit self, set: Numbers) -> Bool {
   if totals(set).sorted() == totals(@hidden).sorted() {
-    @reply = "Those dice will do. Guess them."
+    @reply = will_do
+    @approved = set
     return false
   }
 
@@ -88,6 +92,14 @@ fn Model.lift(edit self) {
   @is_lifted = true
   @reply = "Here they are. Better luck with the next cup."
   @carved = @hidden
+}
+
+fn Model.speech(self) -> Text {
+  if @reply == will_do and @carved != @approved {
+    return "You've changed your dice since I looked."
+  }
+
+  @reply
 }
 
 fn Model.stars(self) -> List<Text> {
@@ -122,7 +134,7 @@ fn Model.expect_on(self, tab: BrowserTab) {
   expect tab.count(css(".coin.spent")) == @coins
   expect tab.count(css(".found")) == if @is_over() { @hidden.sum(die => die.size) } else { 0 }
   expect tab.texts(css(".stars")) == @stars()
-  expect @is_won or @reply == "" or speech(tab) == @reply
+  expect @is_won or @reply == "" or speech(tab) == @speech()
   set = @carved else return
   expect your_row(tab) == @columns().map(total => "{count(set, total)}").join(" ")
   expect tab.texts(css(".sum")).sorted() == totals(set).map(total => "{total}").sorted()
@@ -152,6 +164,7 @@ type Trial = exact | recut(die: u8, side: u8, Digit) | extra_face(die: u8, Digit
 
 type Step =
   | ask(column: u8)
+  | carve(Trial)
   | guess(Trial)
   | guess_again
   | hint(Trial)
@@ -194,6 +207,11 @@ fn play_out(steps: [Step]) {
         total = columns[Int(column) % columns.size]
         tab.click(css("#total-{total}"))
         games[cup].ask(total)
+      }
+      :carve(trial) => if not games[cup].is_over() {
+        set = trial.of(games[cup].hidden)
+        carve_set(tab, set)
+        games[cup].carved = set
       }
       :guess(trial) => if not games[cup].is_over() {
         set = trial.of(games[cup].hidden)
@@ -258,6 +276,8 @@ test "two tabs show what the model does, through a game with every kind of move"
     :ask(12),
     :change_cup,
     :hint(:exact),
+    :carve(:recut(1, 1, 5)),
+    :carve(:exact),
     :lift,
     :change_tab,
     :ask(7),

@@ -26,12 +26,13 @@ expect shape(Clues { sides: [6, 6], top: 8 }) == "Two dice, with 6 faces each"
 expect shape(Clues { sides: [4, 4, 4], top: 8 }) == "Three dice, with 4 faces each"
 expect shape(Clues { sides: [4, 4, 6], top: 8 }) == "Three dice, with 4, 4 and 6 faces"
 
-pub fn speech(reply: Reply, played: Game, puzzle: Puzzle) -> Text {
+pub fn speech(reply: Reply, played: Game, puzzle: Puzzle, is_hint_outdated: Bool) -> Text {
   match reply {
     :greeting => puzzle.greeting
     :count(total, 0) => "There's no way at all for my dice to make {total}."
     :count(total, count) => "My dice make {total} in exactly {ways(count)}."
     :miss(miss) => "No. Our charts first disagree at {miss.total}, where my dice have {ways(miss.hidden)} and your guess had {miss.yours}."
+    :hint(_) if is_hint_outdated => "You've changed your dice since I looked."
     :hint(trial) => of_hint(hint.of(puzzle.cup, trial))
     :win
       if played.winner.map(set => in_order(set)) == played.revealed().map(set => in_order(set)) =>

@@ -41,6 +41,25 @@ pub fn would_win(trial: Bench, target: Chart) -> Bool {
   trial.finished() is some(set) and target.first_difference(Chart.of(set)) is none
 }
 
+// "Those dice will do" holds only for the bench that she saw. Her other hints tell what she did,
+// which stays true.
+pub fn Hint.is_outdated(self, seen: Bench, trial: Bench) -> Bool {
+  claim result == (self == :will_do and seen.dice != trial.dice)
+
+  self == :will_do and seen != trial
+}
+
+// Nobody loses coins by believing her.
+pub proof fn her_approval_can_be_believed(hiding: Cup, seen: Bench, trial: Bench) {
+  require aim.is_possible(seen, hiding.clues())
+
+  claim if of(hiding, seen) returns given
+      and given == :will_do
+      and not given.is_outdated(seen, trial) {
+    trial.finished() is some(set) and roll_alike(set, hiding.dice)
+  }
+}
+
 // The faces that she changes.
 pub fn Hint.spots(self) -> List<Spot> {
   match self {

@@ -1,6 +1,8 @@
 // Asking for a hint. The first five tests are the ticket's cases.
+import json
 import test_tabs { BrowserTab, css, open_tab, wait }
 import ./player { bench, carve, hidden_row, set_bench, speech, take_hint, tally }
+import ./rules/bench as bench_rules { Spot }
 
 with test_tabs
 
@@ -223,4 +225,38 @@ test "on a phone, her reply and the changed faces are in sight together" {
   expect not tab.overflows_horizontally(css("html"))
   tab.click("Carve 2")
   expect tab.texts(css(".echo")).is_empty()
+}
+
+fn expect_marks_are_clear(tab: BrowserTab) {
+  drawn = tab.bounding_boxes(css(".bench .face :is(circle, text, .underline)"))
+  for mark in tab.bounding_boxes(css(".mark")) { expect not drawn.any(part => part.overlaps(mark)) }
+}
+
+test "on a phone, a marked 5 shows all five pips" {
+  set_time_limit(120s)
+  tab = open_tab("/?cup=9")
+  tab.resize(390, 800)
+  set_bench(tab, "1 2 5 6 / 1 3 3 5 _ 7")
+  expect take_hint(tab) == "1 2 5 6 / 1 3 3 5 5 7" and marks(tab) == "2.5"
+  expect tab.count(css(".marked circle")) == 5
+  expect tab.bounding_box(css(".mark")).overlaps(tab.bounding_box(css("#face-1-4")))
+  expect_marks_are_clear(tab)
+}
+
+test "a mark is clear of every pip and numeral, on its own face and on its neighbors" {
+  set_time_limit(120s)
+  tab = open_tab("/")
+
+  // A phone wraps these dice, which puts their rows as close as they ever are.
+  dice = List.filled_by(3, die => List.filled_by(12, side => 1 + (die * 12 + side) % 24))
+  spots = List.filled_by(36, i => Spot { die: i / 12, side: i % 12 })
+  save = `{"cups":{"1":{"moves":[],"bench":{"dice":DICE},"marked":SPOTS}}}`
+    .replace("DICE", json.encode(dice))
+    .replace("SPOTS", json.encode(spots))
+  tab.store(:local, "dice-under-the-cup", save)
+  for width in [320, 390, 700, 1280] {
+    tab.resize(width, 800)
+    expect tab.count(css(".mark")) == 36
+    expect_marks_are_clear(tab)
+  }
 }

@@ -22,18 +22,19 @@ footer button { flex: none; min-height: 2.6rem; }
 .face-button svg { display: block; width: 100%; height: 100%; }
 .face-button[aria-pressed="true"] { background: none; box-shadow: 0 0 0 3px var(--yours), 0 0 14px var(--yours); }
 
-/* A badge, since a ring would be lost under the picked face's. */
-.marked::after {
-  content: "✦";
+/* A badge, since a ring would be lost under the picked face's. It sits on the top edge, and just
+   fits between this face's pips and those of a row above. */
+.mark {
   position: absolute;
-  inset: -6px -6px auto auto;
-  width: 18px;
+  inset: -11px auto auto calc(50% - 8px);
+  width: 16px;
+  height: 16px;
+  border: 1px solid var(--ink);
   border-radius: 50%;
   background: var(--brass);
-  box-shadow: 0 0 0 2px var(--ink);
   color: var(--ink);
-  font-size: 12px;
-  line-height: 18px;
+  font-size: 11px;
+  line-height: 14px;
   text-align: center;
 }
 

@@ -146,6 +146,7 @@ view FaceButton(spot: Spot, face: Face?) {
     on.keydown={press_on_face(event)}
   >
     <svg viewBox="0 0 40 40" aria-hidden="true"><FaceArt face={face} die={spot.die}/></svg>
+    if @is_marked { <span class="mark" aria-hidden="true">"✦"</span> }
   </button>
 }
 

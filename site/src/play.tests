@@ -126,6 +126,13 @@ fn Model.advice(self, set: Numbers) -> Text {
   }
 }
 
+fn Model.picture(self) -> Text? {
+  if @coins == 0 and not @is_over() { return none }
+  bars =
+    @columns().map(total => if @known.has(total) { "{count(@hidden, total)}" } else { "covered" })
+  "Chart from {@hidden.size}: {bars.join(" ")}"
+}
+
 fn Model.expect_on(self, tab: BrowserTab) {
   bars = @columns().map(total => if @known.has(total) { "{count(@hidden, total)}" } else { "?" })
   expect hidden_row(tab) == bars.join(" ")
@@ -247,6 +254,16 @@ fn play_out(steps: [Step]) {
 
     games[cup].expect_on(tabs[active])
   }
+
+  tab = tabs[active]
+  before = tab.stored(:local, "dice-under-the-cup")
+  tab.click("All cups")
+  for i, code in codes {
+    card = css(".sheet-title + .cups > :nth-child({code})")
+    expect tab.attribute(card, "aria-description") == games[i].picture()
+  }
+
+  expect tab.stored(:local, "dice-under-the-cup") == before
 }
 
 test "two tabs show what the model does, after any moves" (steps: Steps) {

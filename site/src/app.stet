@@ -12,10 +12,10 @@ import ./views/sums_view { SumsView }
 import ./words
 
 // No game is erased until the player has said yes.
-claim before saved.erase(_) { dialog.confirm returned true }
+claim before saved.erase(_, _) { dialog.confirm returned true }
 
 // Nor is any given up.
-claim before saved.lift(_) { dialog.confirm returned true }
+claim before saved.lift(_, _) { dialog.confirm returned true }
 
 // Only saved.stet writes to the browser's storage.
 claim never uses Storage.set except [
@@ -55,7 +55,7 @@ view Page() {
         </section>
       </div>
       <div class="workshop">
-        if play.game.is_over() { <Ending/> } else { <BenchView/> }
+        if play.game.is_over() { <Ending key={play.game_key}/> } else { <BenchView/> }
         <SumsView/>
       </div>
     </main>

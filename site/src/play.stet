@@ -10,7 +10,7 @@ import ./rules/family
 import ./rules/hint
 import ./rules/maker { Grade }
 import ./rules/par
-import ./rules/progress
+import ./rules/progress { Progress }
 import ./saved
 
 var history = undo.History<Bench>.new()
@@ -29,7 +29,7 @@ pub live id = @addressed else saved.last_played() else CupId.shelved(1)
 pub live puzzle = @id.puzzle()
 pub live par_coins = par.of(@puzzle.cup)
 
-live so_far = saved.progress_of(@id)
+pub live so_far = saved.progress_of(@id)
 live replayed = progress.replay(@puzzle.cup, @so_far.moves)
 pub live game = @replayed.0
 pub live reply = @replayed.1
@@ -85,9 +85,22 @@ task complete_address {
 
 fn address_of(cup: CupId) -> Href { "?cup={cup.code()}" }
 
+// This changes whenever one game takes another's place. A view that has it as its key starts
+// afresh then, and so withdraws its question.
+pub var game_key = 0
+var last_seen = Progress {}
+
+// A tab that has slept sees only the latest save, and not the ending that came and went meanwhile.
+task notice_new_game {
+  restart on @so_far
+
+  if not @so_far.continues(@last_seen) { @game_key += 1 }
+  @last_seen = @so_far
+}
+
 // Another tab can end the game too, or start it over.
 task tidy_table {
-  restart on @id, @game.winner, @game.is_lifted
+  restart on @id, @game_key, @game.winner, @game.is_lifted
 
   @history.clear()
   @picked = none
@@ -117,8 +130,8 @@ pub fn open_next() {
   })
 }
 
-pub fn start_over() {
-  saved.erase(@id)
+pub fn start_over(asked_about: Progress) {
+  saved.erase(@id, asked_about)
   Window.focus("cup-title")
 }
 
@@ -133,7 +146,7 @@ pub fn ask(total: Int) {
 
 pub fn guess() { saved.guess(@id, @trial) }
 
-pub fn lift() { saved.lift(@id) }
+pub fn lift(asked_about: Progress) { saved.lift(@id, asked_about) }
 
 pub fn ask_for_hint() {
   before = copy @trial

@@ -18,7 +18,11 @@ fn salvage(text: Str) -> Saved? {
   save = json.parse(text) catch _ { return none }
   var kept = Saved { last_played: save.at("last_played").as_text() else "" }
   for cup in try save.at("cups").as_object() {
-    var progress = Progress { bench: readable<Bench>(cup.value.at("bench")) }
+    var progress = Progress {
+      bench: readable<Bench>(cup.value.at("bench")),
+      restarts: readable<Int>(cup.value.at("restarts")) else 0,
+    }
+
     if progress.bench is not none {
       progress.marked = readable<List<Spot>>(cup.value.at("marked")) else []
     }
@@ -61,9 +65,11 @@ pub fn ask_for_hint(id: CupId, trial: Bench) {
   change(id, it => it.ask_for_hint(id.puzzle().cup, trial))
 }
 
-pub fn lift(id: CupId) { change(id, it => it.record(:lift)) }
 pub fn keep_bench(id: CupId, trial: Bench) { change(id, it => it.keep_bench(trial)) }
-pub fn erase(id: CupId) { change(id, it => it = Progress {}) }
+
+// These go by the newest save, which may have a later game than this tab has heard of.
+pub fn lift(id: CupId, asked_about: Progress) { change(id, it => it.lift(asked_about)) }
+pub fn erase(id: CupId, asked_about: Progress) { change(id, it => it.start_over(asked_about)) }
 
 fn change(id: CupId, make_change: fn(edit Progress)) {
   code = id.code()

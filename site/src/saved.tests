@@ -101,6 +101,20 @@ test "damage to a part of the save loses only that part, even after the next mov
   expect hidden_row(tab).starts_with(if part == :another_cup { "? ?" } else { "4 ?" })
 }
 
+test "a yes works on a game from an old save, and when nothing can be saved" {
+  tab = open_tab("/?cup=1")
+  tab.store(:local, "dice-under-the-cup", `{"cups":{"1":{"moves":[{"ask":5}]}}}`)
+  tab.set_storage_full(each(false, true))
+  tab.click("Ask about 3")
+  for spent in ["2 coins", "0 coins"] {
+    player.lift(tab)
+    expect tab.is_visible("You lifted the cup") and tally(tab) == "{spent} spent · par is 5"
+    tab.click("Play it again")
+    tab.click("Cover the dice")
+    expect hidden_row(tab) == "? ? ? ? ? ? ?"
+  }
+}
+
 test "the game can be played when nothing can be saved" {
   tab = open_tab("/")
   tab.set_storage_full(true)

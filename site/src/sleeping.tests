@@ -152,6 +152,8 @@ test "a game is told from the next, even with the same moves or in a damaged sav
   set_time_limit(120s)
   (earlier, meanwhile): (List<Move>, List<Move>) = each(
     ([:ask, :win], [:start_over, :ask, :win]),
+    ([], [:start_over]),
+    ([], [:win]),
     ([], [:start_over, :damage_another_cup]),
     ([:start_over], [:damage_another_cup, :ask]),
   )

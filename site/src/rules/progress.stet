@@ -14,20 +14,62 @@ pub type Move = ask(Int) | guess(Dice) | hint(Bench) | lift
 pub Move is Json
 
 // The bench is none until something has been carved. If a hint was the last thing to change it,
-// `marked` has the faces that it changed.
-pub data Progress { moves: List<Move> = [], bench: Bench? = none, marked: List<Spot> = [] }
+// `marked` has the faces that it changed. `restarts` tells apart games that have the same moves.
+pub data Progress {
+  moves: List<Move> = [],
+  bench: Bench? = none,
+  marked: List<Spot> = [],
+  restarts: Int = 0,
+}
+
 pub Progress is Json
+
+// Whether this is still the game that `earlier` was, with any moves that have been made since. The
+// moves count too, since clearing the browser's storage puts `restarts` back to 0.
+pub fn Progress.continues(self, earlier: Progress) -> Bool {
+  @restarts == earlier.restarts
+    and earlier.moves.size <= @moves.size
+    and @moves[..earlier.moves.size] == earlier.moves
+}
+
+// These two follow a yes, and `asked_about` is the game as it stood when the question was put.
+pub fn Progress.start_over(edit self, asked_about: Progress) {
+  claim if (old self).continues(asked_about) {
+    self == Progress { restarts: @restarts } and @restarts > old @restarts
+  } else {
+    identical(self, old self)
+  }
+
+  // A yes never erases a game that was begun since, even one with the same moves.
+  claim if old @restarts != asked_about.restarts { identical(self, old self) }
+
+  if @continues(asked_about) { self = Progress { restarts: @restarts + 1 } }
+}
+
+pub fn Progress.lift(edit self, asked_about: Progress) {
+  claim identical(self, Progress { ..old self, moves: @moves })
+  claim if (old self).continues(asked_about) {
+    counts_as(@moves, old @moves, :lift)
+  } else {
+    @moves == old @moves
+  }
+
+  // Nor does it give one up.
+  claim if @restarts != asked_about.restarts { identical(self, old self) }
+
+  if @continues(asked_about) { @record(:lift) }
+}
 
 // A move that repeats the last one isn't kept, since it would change nothing.
 pub fn Progress.record(edit self, take move: Move) {
-  claim counts_as(@moves, old @moves, move) and @bench == old @bench
+  claim counts_as(@moves, old @moves, move) and @bench == old @bench and @continues(old self)
 
   if @moves.last() != move { @moves.push(move) }
 }
 
 // It does nothing while any face is blank.
 pub fn Progress.guess(edit self, trial: Bench) {
-  claim @bench == old @bench
+  claim @bench == old @bench and @continues(old self)
   claim if trial.finished() is some(set) {
     trial.shows(set) and counts_as(@moves, old @moves, :guess(set))
   } else {
@@ -40,6 +82,7 @@ pub fn Progress.guess(edit self, trial: Bench) {
 // The move and her change to the bench are made together, so that no save has one without the
 // other.
 pub fn Progress.ask_for_hint(edit self, hiding: Cup, trial: Bench) {
+  claim @continues(old self)
   claim if rulebook.has_hidden_shape(hiding, trial) {
     counts_as(@moves, old @moves, :hint(trial))
   } else {
@@ -62,7 +105,7 @@ pub fn Progress.ask_for_hint(edit self, hiding: Cup, trial: Bench) {
 }
 
 pub fn Progress.keep_bench(edit self, trial: Bench) {
-  claim @moves == old @moves and @bench == trial
+  claim @moves == old @moves and @bench == trial and @continues(old self)
   claim if old @bench == trial { @marked == old @marked } else { @marked.is_empty() }
 
   if @bench != trial { @marked.clear() }

@@ -23,7 +23,7 @@ pub view CupView() {
       <li>"No face is above {play.game.clues.top}"</li>
     </ul>
     <Purse spent={play.game.coins_spent()} par={play.par_coins}/>
-    <LiftButton/>
+    <LiftButton key={play.game_key}/>
   </section>
 }
 
@@ -33,13 +33,14 @@ view LiftButton() {
   task offer_to_lift {
     run while @is_asking and not play.game.is_over()
 
+    asked_about = copy play.so_far
     is_sure = await dialog.confirm(
       "Lift the cup?",
       detail: "You'll see the dice, but the game will end with no stars.",
       accept: "Show me the dice",
       is_destructive: true,
     )
-    if is_sure { play.lift() } else { @is_asking = false }
+    if is_sure { play.lift(asked_about) } else { @is_asking = false }
   }
 
   // The question and its button go when the game ends, whether here or in another tab.

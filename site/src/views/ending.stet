@@ -31,13 +31,14 @@ pub view Ending() {
   task offer_replay {
     run while @is_offering_replay
 
+    asked_about = copy play.so_far
     lost = if play.game.is_won() { "your stars for it" } else { "this game" }
     is_sure = await dialog.confirm(
       "Play this cup again?",
       detail: "It will hide the same dice, and {lost} will be erased.",
       accept: "Cover the dice",
     )
-    if is_sure { play.start_over() }
+    if is_sure { play.start_over(asked_about) }
     @is_offering_replay = false
   }
 

@@ -1,5 +1,6 @@
 // Undo, Clear and the button that adds or removes a die stay where a finger last found them.
-import test_tabs { BoundingBox, BrowserTab, css, open_blank_tab, wait }
+import json
+import test_tabs { BoundingBox, BrowserTab, css, open_blank_tab, open_tab, wait }
 import ./player { bench, carve }
 
 with test_tabs
@@ -12,11 +13,13 @@ fn open_on_touch_screen(cup: Int, width: Int) -> BrowserTab {
   tab
 }
 
+fn middle(box: BoundingBox) -> (F64, F64) { (box.x + box.width / 2.0, box.y + box.height / 2.0) }
+
 // Taps the middle of a part of the window, whatever is there now.
 fn tap_at(tab: BrowserTab, place: BoundingBox) {
-  page = tab.bounding_box(css(".page"))
-  (x, y) = (place.x + place.width / 2.0, place.y + place.height / 2.0)
-  tab.finger_down(css(".page"), x - page.x, y - page.y)
+  header = tab.bounding_box(css(".bench header"))
+  (x, y) = middle(place)
+  tab.finger_down(css(".bench header"), x - header.x, y - header.y)
   tab.finger_up()
 }
 
@@ -34,4 +37,54 @@ test "tapping Undo and then the same spot goes back two steps" {
   }
 
   expect bench(tab) == "1 4 / 1 2 2 / 1 3 blank"
+}
+
+fn tools(tab: BrowserTab) -> List<BoundingBox> { tab.bounding_boxes(css(".bench header button")) }
+
+fn put_on_bench(tab: BrowserTab, cup: Int, dice: List<List<Int?>>) {
+  save = `{"cups":{"CUP":{"bench":{"dice":DICE}}}}`
+    .replace("CUP", "{cup}")
+    .replace("DICE", json.encode(dice))
+  tab.store(:local, "dice-under-the-cup", save)
+}
+
+// All of its 1,728 combinations are in the last column of cup 12's chart.
+const largest: List<List<Int?>> = List.filled(3, List.filled(12, some(8)))
+
+test "at any width, the buttons have the same places for any bench" {
+  set_time_limit(120s)
+  tab = if each(true, false) { open_on_touch_screen(12, 320) } else { open_tab("/?cup=12") }
+  for width in List.filled_by(16, i => 320 + i * 8) + [600, 601, 900, 901, 1280, 1920] {
+    tab.resize(width, 900)
+    put_on_bench(tab, 12, [[1, none], [1, none]])
+    places = tools(tab)
+    expect places.size == 3
+    benches: List<List<List<Int?>>> = [[[1, 2], [1, 2], [none, none]], largest[..2], largest]
+    for dice in benches {
+      put_on_bench(tab, 12, dice)
+      expect tools(tab) == places and not tab.overflows_horizontally(css("html"))
+    }
+  }
+}
+
+// The die's button is 0, Clear is 1 and Undo is 2. Each follows each of them here.
+const taps = [1, 2, 0, 0, 2, 2, 1, 1, 0, 1]
+
+test "the buttons stay put as they're tapped, even if the page has scrolled and gets shorter" {
+  set_time_limit(120s)
+  tab = open_on_touch_screen(1, each(390, 320, 700, 1280))
+  put_on_bench(tab, 1, largest)
+  tab.scroll_by(css("h1"), 0.0, tab.bounding_box(css(".bench")).y)
+  wait(1s)
+  places = tools(tab)
+  for tool in taps {
+    tap_at(tab, places[tool])
+    wait(600ms)
+
+    // A button that's pressed shrinks a little, about its middle.
+    for i, box in tools(tab) {
+      (now, before) = (middle(box), middle(places[i]))
+      expect (now.0 - before.0).abs() < 0.1 and (now.1 - before.1).abs() < 0.1
+    }
+  }
 }

@@ -1,5 +1,6 @@
 // The bench, where the player carves trial dice.
 import icons { Icon }
+import page
 import widgets/list_keys
 import ../play
 import ../rules/advice
@@ -102,18 +103,29 @@ fn ask_for_hint() {
 view Tools() {
   live has_room = play.trial.allows(:add_die)
 
-  <EditButton change={if @has_room { :add_die } else { :remove_die }}>
-    if @has_room { "Add a die" } else { "Remove a die" }
-  </EditButton>
-  <EditButton change={:replace(play.blank_bench)}>"Clear"</EditButton>
-  <button
-    type="button"
-    class="ghost small"
-    disabled={not play.can_undo}
-    on.click={play.undo_edit()}
-  >
-    "Undo"
-  </button>
+  // How far down the page the window reached, at the last press.
+  var reach = 0.0
+
+  fn hold_page_open() {
+    if page.rect("html") is some(whole) { @reach = F64(Window.size().1) - whole.y }
+  }
+
+  <div class="tools" on.pointerdown={hold_page_open()}>
+    <EditButton class="die-tool" change={if @has_room { :add_die } else { :remove_die }}>
+      if @has_room { "Add a die" } else { "Remove a die" }
+    </EditButton>
+    <EditButton change={:replace(play.blank_bench)}>"Clear"</EditButton>
+    <button
+      type="button"
+      class="ghost small"
+      disabled={not play.can_undo}
+      on.click={play.undo_edit()}
+    >
+      "Undo"
+    </button>
+    // Without this, a smaller bench could make the page scroll back from under the finger.
+    <div class="strut" style.height="{@reach}px"></div>
+  </div>
 }
 
 view EditButton(change: Edit, children: view(), ...button) {

@@ -1,6 +1,6 @@
 // The advice beside the bench.
 import test_tabs { BrowserTab, css, open_tab }
-import ./player { carve, hidden_row, sets, speech, tally }
+import ./player { carve, hidden_row, set_bench, sets, speech, tally }
 
 with test_tabs
 
@@ -39,4 +39,35 @@ test "dice of another shape aren't warned of, once they have as many combination
   tab.click("Guess these dice")
   expect sets(tab) == ["Under the cup: 1 4 / 1 2 2 / 1 3 5", "Your twin: 2 4 6 / 1 2 2 4 5 5"]
   expect tab.is_visible("The search found no other twins among sets of three dice.")
+}
+
+test "dice that can't make the lowest total are warned of, but can still be guessed" {
+  warning = "Every hidden die has a 1, so your dice need a way to make 2."
+  tab = open_tab("/")
+  for (faces, expected) in [
+    ("1 3 / 2 3 4", warning),
+    ("1 3 / 2 3 _", "1 face is still blank."),
+    ("1 3 / 1 3 4", approval),
+    ("2 3 / 2 3 4", warning),
+  ] {
+    set_bench(tab, faces)
+    expect advice(tab) == expected
+  }
+
+  tab.click("Guess these dice")
+  expect speech(tab).starts_with("No. Our charts first disagree at 2,")
+  expect tally(tab) == "2 coins spent · par is 5"
+  expect advice(tab) == "Your dice need more ways to make 2."
+}
+
+test "against three dice the lowest total is 3, which two dice can make though one has no 1" {
+  tab = open_tab("/?cup=7")
+  set_bench(tab, "2 4 / 1 2 2 / 1 3 5")
+  expect advice(tab) == "Every hidden die has a 1, so your dice need a way to make 3."
+  tab.click("Remove a die")
+  for _ in 0..4 { tab.click("Add a face to die 1") }
+  set_bench(tab, "2 3 3 5 6 6 / 1 3 5")
+  expect advice(tab) == approval
+  tab.click("Guess these dice")
+  expect tab.is_visible("You carved a twin!")
 }

@@ -121,6 +121,8 @@ fn Model.advice(self, set: Numbers) -> Text {
     "Your dice need more ways to make {total}."
   } else if totals(set).any(total => not @columns().has(total)) {
     "Your dice can make a total that's off the chart."
+  } else if count(set, @hidden.size) == 0 {
+    "Every hidden die has a 1, so your dice need a way to make {@hidden.size}."
   } else {
     "Nothing that you've uncovered rules these dice out."
   }
@@ -275,6 +277,7 @@ test "two tabs show what the model does, through a game with every kind of move"
   set_time_limit(120s)
   play_out([
     :guess(:other_die(1)),
+    :carve(:recut(0, 0, 2)),
     :ask(3),
     :guess(:recut(2, 1, 4)),
     :hint(:recut(2, 1, 4)),

@@ -2,7 +2,7 @@
 import ./bench { Bench }
 import ./columns { Column }
 import ./cup { Clues, Cup }
-import ./dice { combinations, roll_alike, shape }
+import ./dice { combinations, roll_alike, shape, ways }
 import ./game { Game }
 
 pub type Advice =
@@ -45,6 +45,13 @@ pub fn of(trial: Bench, clues: Clues, shown: [Column]) -> Advice {
 
   blanks = trial.blanks().size
   if blanks > 0 { :blanks(blanks) } else { :might_win }
+}
+
+// The clues say where the chart begins, and approved dice never go against that.
+pub proof fn approved_dice_fit_the_clues(played: Game, trial: Bench) {
+  claim if of(trial, played.clues, columns.of(played, trial.carved())) == :might_win {
+    ways(trial.carved(), played.clues.sides.size) > 0
+  }
 }
 
 // Dice that would win are always approved, whatever their shape and whatever is uncovered.

@@ -64,6 +64,7 @@ pub fn advice(given: Advice) -> Text {
     :too_few_ways(total) => "Your dice need more ways to make {total}."
     :off_the_chart => "Your dice can make a total that's off the chart."
     :blanks(count) => "{count.with_noun("face is", "faces are")} still blank."
+    :misses_lowest(total) => "Every hidden die has a 1, so your dice need a way to make {total}."
     :might_win => "Nothing that you've uncovered rules these dice out."
   }
 }

@@ -16,6 +16,7 @@ pub type Dice = List<Die>
 // The number of ways to pick one face of each die so that they add up to `total`. Every claim about
 // a chart rests on this definition, and the page never runs it.
 pub spec fn ways(dice: [Die], total: Int) -> Int {
+  claim result >= 0
   claim if total < 0 { result == 0 }
 
   die = dice.last() else return Int(total == 0)
@@ -46,6 +47,15 @@ pub proof fn no_ways_out_of_reach(dice: [Die], top: Face, total: Int) {
       no_ways_out_of_reach(others, top, total - face)
     }
   }
+}
+
+// If every die has a 1, those add up to the number of dice.
+pub proof fn the_ones_make_a_total(dice: [Die]) {
+  require every die in dice { die.has(1) }
+
+  claim ways(dice, dice.size) > 0
+
+  if dice.size > 0 { the_ones_make_a_total(dice[..dice.size - 1]) }
 }
 
 // Whether a player could carve this set, and guess it.

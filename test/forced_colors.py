@@ -35,6 +35,9 @@ CONTRASTS = """async (png, selector) => {
   return found
 }"""
 
+MIDDLES = """selector => [...document.querySelectorAll(selector)].map(it => it.getBoundingClientRect())
+  .map(box => ({x: box.x + box.width / 2, y: box.y + box.height / 2}))"""
+
 
 def expect_readable(tab, selector, *among):
     tab.wait_for("document.getAnimations().every(it => it.playState != 'running')")
@@ -42,7 +45,7 @@ def expect_readable(tab, selector, *among):
     found = tab.run(f"({CONTRASTS})({json.dumps(png)}, {json.dumps(selector)})")
     faint = [(text, round(ratio, 1)) for text, ratio in found if ratio < 4.5]
     assert not faint, faint
-    assert set(among) <= {text for text, _ in found}, found
+    assert found and set(among) <= {text for text, _ in found}, found
 
 
 def expect_marked(tab, chosen, other):
@@ -74,3 +77,18 @@ for theme in ["light", "dark"]:
         tab.click("Lift the cup", "Show me the dice")
         expect_readable(tab, ".set[aria-pressed=true]", "Under the cup")
         expect_marked(tab, ".set[aria-pressed=true]", ".set[aria-pressed=false]")
+
+        # Then all the words on every screen, so that whatever else is marked as chosen is tried too.
+        for presses, screen in [
+            ([], ".page"),
+            (["Play it again"], "dialog"),
+            (["Cover the dice", "Ask about 4", "Ask for a hint", "Add a die"], ".page"),
+            (["Undo", "Clear", *(f"Carve {face}" for face in [2, 3, 4] * 2), "Guess these dice"], ".page"),
+            (["How to play"], "dialog"),
+            (["Close", "All cups"], "dialog"),
+        ]:
+            tab.click(*presses)
+            expect_readable(tab, screen)
+            for chosen in tab.run(f"({MIDDLES})('{screen} :is([aria-current], [aria-pressed=true])')"):
+                tab.call("Input.dispatchMouseEvent", type="mouseMoved", **chosen)
+                expect_readable(tab, screen)

@@ -57,6 +57,16 @@ button.primary:hover:enabled { background: #f7c968; }
   .panel { padding: 0.8rem 0.6rem; }
 }
 
+/* The look leaves a chosen button its own colors, with text that's meant for a filled background.
+   A card has none, so it takes the theme's colors like the others, and a thick border marks it. */
+@media (forced-colors: active) {
+  .cup-card[aria-current], .set[aria-pressed="true"] {
+    forced-color-adjust: auto;
+    border: 4px solid Highlight;
+    color: ButtonText;
+  }
+}
+
 @media (prefers-reduced-motion: reduce) {
   * { animation: none !important; transition: none !important; }
 }

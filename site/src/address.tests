@@ -1,5 +1,6 @@
-// The address always names the cup that shows.
-import test_tabs { BrowserTab, css, open_tab }
+// The address always names the cup that shows, and the player is told if their link named none.
+import test_tabs { BrowserTab, css, open_tab, wait }
+import ./player { tally }
 import ./rules/shelf
 
 with test_tabs
@@ -12,6 +13,36 @@ test "the address of a resumed game gives a friend the same cup" {
   friend = open_tab(tab.address(), browser: "phone")
   expect tab.texts(css("hgroup .eyebrow")) == ["No. 5"]
   expect friend.texts(css("hgroup .eyebrow")) == ["No. 5"]
+}
+
+const notice = "That link names no cup, so these may not be the dice you were sent."
+
+test "a link with a full stop opens the last cup played, with a notice that a reload takes away" {
+  tab = open_tab("/?cup=5")
+  tab.resize(390, 560)
+  tab.click("Ask about 3")
+  tab.visit("/?cup=master-12.")
+  wait(10m)
+  expect_cup(tab, 5)
+  expect tally(tab).starts_with("1 coin spent") and tab.is_visible(notice)
+  box = tab.bounding_box(css(":is([role=alert], [role=status], [aria-live]) *", text: notice))
+  expect box.x >= 0.0
+    and box.x + box.width <= 390.0
+    and box.y >= 0.0
+    and box.y + box.height <= 560.0
+  expect not tab.overflows_horizontally(css("html"))
+  tab.reload()
+  expect not tab.is_visible(notice)
+}
+
+test "any code that names no cup gets the notice, and no other address does" {
+  broken: List<Text> = [
+    "?cup=Master-12", "?cup=2027-1-9", "?cup=13", "?cup=0", "?cup=%20", "?cup=5%",
+  ]
+  query = each(broken + ["?cup=master-12", "?cup=2027-01-09", "?cup=", "?cup", "?from=ann", ""])
+  tab = open_tab("/{query}")
+  expect tab.is_visible(notice) == broken.has(query)
+  if broken.has(query) { expect_cup(tab, 1) }
 }
 
 type Arrival = bare | mistyped | linked

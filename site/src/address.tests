@@ -47,7 +47,7 @@ test "any code that names no cup gets the notice, and no other address does" {
 
 type Arrival = bare | mistyped | linked
 type Number = Int where 1 <= it <= 4
-type Step = ask | choose(Number) | play_elsewhere(Number) | reload | back
+type Step = ask | choose(Number) | play_elsewhere(Number) | dismiss | reload | back
 type Steps = List<Step> where it.size <= 5
 
 test "each place in the history keeps its cup, and names it" (arrival: Arrival, steps: Steps) {
@@ -62,6 +62,7 @@ test "each place in the history keeps its cup, and names it" (arrival: Arrival, 
 
   tab = open_tab(address)
   var places: List<Int> = [first]
+  var has_notice = arrival == :mistyped
   expect_cup(tab, first)
   for step in steps {
     match step {
@@ -70,12 +71,20 @@ test "each place in the history keeps its cup, and names it" (arrival: Arrival, 
         tab.click("All cups")
         tab.click(css(".cup-card strong", text: shelf.puzzles[number - 1].title))
         places.push(number)
+        has_notice = false
       }
       :play_elsewhere(number) => {
         other.visit("/?cup={number}")
         other.click(css("#total-3"))
       }
-      :reload => tab.reload()
+      :dismiss => if has_notice {
+        tab.click("Dismiss")
+        has_notice = false
+      }
+      :reload => {
+        tab.reload()
+        has_notice = false
+      }
       :back => if places.size > 1 {
         tab.back()
         _ = places.pop()
@@ -83,7 +92,24 @@ test "each place in the history keeps its cup, and names it" (arrival: Arrival, 
     }
 
     expect_cup(tab, places[places.size - 1])
+    expect tab.is_visible(notice) == has_notice
   }
+}
+
+test "the notice outlasts a new game on the same cup, and doesn't come back from another" {
+  tab = open_tab("/?cup=13")
+  tab.click("All cups")
+  tab.click(css(".cup-card[aria-current]"))
+  player.lift(tab)
+  tab.click("Play it again")
+  tab.click("Cover the dice")
+  player.lift(tab)
+  expect tab.is_visible(notice)
+  tab.click("Next cup")
+  expect not tab.is_visible(notice)
+  tab.back()
+  expect_cup(tab, 1)
+  expect not tab.is_visible(notice)
 }
 
 fn expect_cup(tab: BrowserTab, number: Int) {

@@ -25,7 +25,7 @@ test "a link with a full stop opens the last cup played, with a notice that a re
   wait(10m)
   expect_cup(tab, 5)
   expect tally(tab).starts_with("1 coin spent") and tab.is_visible(notice)
-  box = tab.bounding_box(css(":is([role=alert], [role=status], [aria-live]) *", text: notice))
+  box = tab.bounding_box(css("[role=alert]", text: notice))
   expect box.x >= 0.0
     and box.x + box.width <= 390.0
     and box.y >= 0.0
@@ -43,6 +43,12 @@ test "any code that names no cup gets the notice, and no other address does" {
   tab = open_tab("/{query}")
   expect tab.is_visible(notice) == broken.has(query)
   if broken.has(query) { expect_cup(tab, 1) }
+}
+
+test "the notice can be dismissed, and the focus goes to the cup" {
+  tab = open_tab("/?cup=13")
+  tab.press_in("Dismiss", "enter")
+  expect not tab.is_visible(notice) and tab.is_focused(css("#cup-title"))
 }
 
 type Arrival = bare | mistyped | linked

@@ -3,6 +3,9 @@
 header { display: flex; align-items: center; gap: 0.25rem; min-height: 3.4rem; }
 h1 { margin-inline-end: auto; font-size: 1.45rem; font-style: italic; }
 
+.notice { display: flex; align-items: center; justify-content: space-between; gap: 0.5rem; margin-bottom: 0.75rem; }
+.notice button { flex: none; }
+
 main { display: grid; grid-template-columns: 100%; gap: 1rem; }
 .table { display: grid; grid-template-columns: 280px minmax(0, 1fr); gap: 1rem; }
 .workshop { display: grid; grid-template-columns: minmax(0, 3fr) minmax(0, 2fr); gap: 1rem; }

@@ -41,6 +41,7 @@ view Page() {
         <Icon name={icons.layout_grid}/>"All cups"
       </button>
     </header>
+    if play.stand_in is not none { <BrokenLinkNotice/> }
     <main key={play.id.code()}>
       <div class="table">
         <CupView/>
@@ -73,6 +74,15 @@ view Page() {
       <Sheet title="How to play" on.close={@shows_help = false}><Help/></Sheet>
     }
     <dialog.ConfirmDialog/>
+  </div>
+}
+
+view BrokenLinkNotice() {
+  <div class="alert warning notice">
+    <p role="alert">"That link names no cup, so these may not be the dice you were sent."</p>
+    <button type="button" class="ghost icon" aria-label="Dismiss" on.click={play.dismiss_notice()}>
+      <Icon name={icons.x}/>
+    </button>
   </div>
 }
 

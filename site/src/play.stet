@@ -24,7 +24,11 @@ var picked_relative: Int? = none
 // The total that was last pointed at.
 pub var spotlight: Int? = none
 
-live addressed = CupId.parse(router.query("cup") else "")
+// The cup that was opened for a link that named none, for as long as the notice says so.
+pub var stand_in: CupId? = none
+
+live code = router.query("cup") else ""
+live addressed = CupId.parse(@code)
 pub live id = @addressed else saved.last_played() else CupId.shelved(1)
 pub live puzzle = @id.puzzle()
 pub live par_coins = par.of(@puzzle.cup)
@@ -80,7 +84,19 @@ pub live chart = columns.of(@game, @overlaid)
 task complete_address {
   run while @addressed is none
 
+  if @code != "" { @stand_in = @id }
   router.replace(address_of(@id))
+}
+
+task leave_stand_in {
+  run while @stand_in is some(cup) and cup != @id
+
+  @stand_in = none
+}
+
+pub fn dismiss_notice() {
+  @stand_in = none
+  Window.focus("cup-title")
 }
 
 fn address_of(cup: CupId) -> Href { "?cup={cup.code()}" }

@@ -27,6 +27,10 @@ pub Progress is Json
 // Whether this is still the game that `earlier` was, with any moves that have been made since. The
 // moves count too, since clearing the browser's storage puts `restarts` back to 0.
 pub fn Progress.continues(self, earlier: Progress) -> Bool {
+  claim result
+    == (@restarts == earlier.restarts
+      and every at, move in earlier.moves { @moves.get(at) == move })
+
   @restarts == earlier.restarts
     and earlier.moves.size <= @moves.size
     and @moves[..earlier.moves.size] == earlier.moves

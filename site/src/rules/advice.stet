@@ -65,6 +65,8 @@ pub proof fn approved_dice_fit_the_clues(played: Game, trial: Bench) {
   claim if given is :misses_lowest(total) {
     total == played.clues.sides.size and ways(trial.carved(), total) == 0
   }
+
+  dice.ways_are_never_negative(trial.carved(), played.clues.sides.size)
 }
 
 // Other hidden dice, with the same clues and the same answers so far, would get the same advice.

@@ -16,7 +16,6 @@ pub type Dice = List<Die>
 // The number of ways to pick one face of each die so that they add up to `total`. Every claim about
 // a chart rests on this definition, and the page never runs it.
 pub spec fn ways(dice: [Die], total: Int) -> Int {
-  claim result >= 0
   claim if total < 0 { result == 0 }
 
   die = dice.last() else return Int(total == 0)
@@ -55,7 +54,13 @@ pub proof fn the_ones_make_a_total(dice: [Die]) {
 
   claim ways(dice, dice.size) > 0
 
-  if dice.size > 0 { the_ones_make_a_total(dice[..dice.size - 1]) }
+  if dice.last() is some(last) {
+    others = dice[..dice.size - 1]
+    the_ones_make_a_total(others)
+    prove every face in last { ways(others, dice.size - face) >= 0 } by {
+      ways_are_never_negative(others, dice.size - face)
+    }
+  }
 }
 
 // Whether a player could carve this set, and guess it.

@@ -62,6 +62,17 @@ pub proof fn order_of_faces_is_ignored(a: [Die], b: [Die], total: Int) {
   }
 }
 
+pub proof fn ways_are_never_negative(dice: [Die], total: Int) {
+  claim ways(dice, total) >= 0
+
+  if dice.last() is some(last) {
+    others = dice[..dice.size - 1]
+    prove every face in last { ways(others, total - face) >= 0 } by {
+      ways_are_never_negative(others, total - face)
+    }
+  }
+}
+
 // Each combination is in just one bar. `spent` is what the faces that were already picked come to.
 pub proof fn bars_add_up(dice: [Die], top: Face, from: Int, to: Int, spent: Int) {
   require every die in dice {

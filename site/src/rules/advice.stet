@@ -102,6 +102,7 @@ pub proof fn winners_are_approved(hiding: Cup, played: Game, trial: Bench) {
       0,
     )
 
+    // So none of the other warnings applies either.
     spec shown = columns.of(played, trial.carved())
     prove shown.map(column => column.yours)
       == played.clues.totals().map(total => ways(hiding.dice, total))

@@ -1,6 +1,6 @@
 // The address always names the cup that shows, and the player is told if their link named none.
 import test_tabs { BrowserTab, css, open_tab, wait }
-import ./player { tally }
+import ./player { choose, lift, start_over, tally }
 import ./rules/shelf
 
 with test_tabs
@@ -74,8 +74,7 @@ test "each place in the history keeps its cup, and names it" (arrival: Arrival, 
     match step {
       :ask => tab.click(css("#total-3"))
       :choose(number) => if number != places.last() {
-        tab.click("All cups")
-        tab.click(css(".cup-card strong", text: shelf.puzzles[number - 1].title))
+        choose(tab, shelf.puzzles[number - 1].title)
         places.push(number)
         has_notice = false
       }
@@ -106,10 +105,9 @@ test "the notice outlasts a new game on the same cup, and doesn't come back from
   tab = open_tab("/?cup=13")
   tab.click("All cups")
   tab.click(css(".cup-card[aria-current]"))
-  player.lift(tab)
-  tab.click("Play it again")
-  tab.click("Cover the dice")
-  player.lift(tab)
+  lift(tab)
+  start_over(tab)
+  lift(tab)
   expect tab.is_visible(notice)
   tab.click("Next cup")
   expect not tab.is_visible(notice)

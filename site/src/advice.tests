@@ -64,8 +64,6 @@ test "against three dice the lowest total is 3, which two dice can make though o
   tab = open_tab("/?cup=7")
   set_bench(tab, "2 4 / 1 2 2 / 1 3 5")
   expect advice(tab) == "Every hidden die has a 1, so your dice need a way to make 3."
-  tab.click("Remove a die")
-  for _ in 0..4 { tab.click("Add a face to die 1") }
   set_bench(tab, "2 3 3 5 6 6 / 1 3 5")
   expect advice(tab) == approval
   tab.click("Guess these dice")

@@ -1,5 +1,5 @@
 import test_tabs { BrowserTab, css, open_tab, wait }
-import ./player { carve, hidden_row, sets, speech, sums, tally, your_row }
+import ./player { carve, hidden_row, sets, speech, stars, sums, tally, your_row }
 
 with test_tabs
 
@@ -205,7 +205,7 @@ test "the right dice, in any order, lift the cup and uncover the whole chart" {
   expect tab.count(css(".found")) == 5 and tab.count(css(".found circle")) == 11
   expect sets(tab) == ["Under the cup: 1 3 / 1 2 4"]
   expect tab.is_visible("The search found no twins among sets of two dice.")
-  expect tab.texts(css(".ending .stars")) == ["★★★"]
+  expect stars(tab) == "★★★"
 }
 
 test "going over par costs a star" {
@@ -213,7 +213,7 @@ test "going over par costs a star" {
   for total in 2..=7 { tab.click("Ask about {total}") }
   carve(tab, [3, 2, 4])
   tab.click("Guess these dice")
-  expect tab.texts(css(".ending .stars")) == ["★★☆"]
+  expect stars(tab) == "★★☆"
   expect tab.count(css(".coin.over-par")) == 1
 }
 

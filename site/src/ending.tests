@@ -1,6 +1,6 @@
 // What an ending says, and where it leaves the focus.
 import test_tabs { css, open_tab }
-import ./player { carve, open_ending, sets }
+import ./player { carve, open_ending, sets, unfold_sets }
 import ./rules/shelf
 import ./rules/twins
 
@@ -12,7 +12,7 @@ test "the ending counts its twins, and says how many dice they were sought among
   hiding = shelf.puzzles[number - 1].cup
   winner = each(hiding.dice, twins.find(hiding).last() else hiding.dice)
   tab = open_ending(number, winner)
-  if tab.count(css(".ending > button")) > 0 { tab.click(css(".ending > button")) }
+  unfold_sets(tab)
 
   cards = sets(tab).filter(card => card.starts_with("Twin"))
   expect cards.all(card => card.split('/').list().size == hiding.dice.size)

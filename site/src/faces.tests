@@ -1,29 +1,31 @@
 // How faces are drawn.
 import test_tabs { BrowserTab, css, open_tab }
-import ./player { carve, open_ending }
+import ./player { carve, open_ending, unfold_sets }
 import ./rules/family
 import ./rules/shelf
 
 with test_tabs
 
-// The pips and the numerals within some part of the page.
-fn marks(tab: BrowserTab, part: Str) -> (Int, Text) {
+// What's drawn on the faces within some part of the page.
+fn pips_and_numerals(tab: BrowserTab, part: Str) -> (Int, Text) {
   (tab.count(css("{part} .face circle")), tab.texts(css("{part} .face text")).join(" "))
 }
 
 test "a 6 is pips, and an 8 and a 9 are numerals, on the bench, under the cup and on a card" {
   tab = open_tab("/?cup=5")
   carve(tab, [2, 6, 8, 4, 4, 9])
-  expect marks(tab, "#face-0-2") == (6, "")
-  expect marks(tab, "#face-0-3") == (0, "8") and marks(tab, "#face-1-3") == (0, "9")
+  expect pips_and_numerals(tab, "#face-0-2") == (6, "")
+  expect pips_and_numerals(tab, "#face-0-3") == (0, "8")
+    and pips_and_numerals(tab, "#face-1-3") == (0, "9")
   tab.click("Guess these dice")
-  expect marks(tab, ".found") == (18, "8 9") and marks(tab, ".set") == (18, "8 9")
+  expect pips_and_numerals(tab, ".found") == (18, "8 9")
+    and pips_and_numerals(tab, ".set") == (18, "8 9")
   expect tab.is_visible("The search found no twins among sets of two dice.")
 }
 
 fn expect_drawn(tab: BrowserTab, part: Str, faces: [Int]) {
   numerals = faces.filter(face => face > 6).map(face => "{face}").join(" ")
-  expect marks(tab, part) == (faces.filter(face => face <= 6).sum(), numerals)
+  expect pips_and_numerals(tab, part) == (faces.filter(face => face <= 6).sum(), numerals)
   expect tab.count(css("{part} .face .underline")) == faces.count(face => face == 9)
 }
 
@@ -41,7 +43,7 @@ test "every ending on the shelf draws its faces that way, under the cup and on e
   number = each(1..=shelf.puzzles.size)
   hiding = shelf.puzzles[number - 1].cup
   tab = open_ending(number, hiding.dice)
-  if tab.count(css(".ending > button")) > 0 { tab.click(css(".ending > button")) }
+  unfold_sets(tab)
   expect_drawn(tab, ".found", hiding.dice.flat_map(die => die.map(face => Int(face))))
   for i, member in family.of(hiding, hiding.dice) {
     faces = member.dice.flat_map(die => die.map(face => Int(face)))

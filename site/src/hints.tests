@@ -1,7 +1,7 @@
 // Asking for a hint. The first five tests are the ticket's cases.
 import json
 import test_tabs { BrowserTab, css, open_tab, wait }
-import ./player { bench, carve, hidden_row, set_bench, speech, take_hint, tally }
+import ./player { bench, carve, hidden_row, set_bench, speech, stars, start_over, take_hint, tally }
 import ./rules/bench as bench_rules { Spot }
 
 with test_tabs
@@ -11,8 +11,6 @@ const lost_star = "Taking a hint cost you a star: a game with a hint earns two a
 
 const will_do = "Those dice will do. Guess them."
 const changed = "You've changed your dice since I looked."
-
-fn stars(tab: BrowserTab) -> Text { tab.texts(css(".ending .stars")).join(" ") }
 
 test "hints carve the lowest number first, uncover nothing, and are free once the dice will do" {
   tab = open_tab("/")
@@ -38,8 +36,7 @@ test "a hint costs a star under par, but hearing that the dice will do doesn't" 
   expect tab.texts(css(".cup-card .note"))[3] == "d4 + d4 ★★☆"
   tab.click("Close")
 
-  tab.click("Play it again")
-  tab.click("Cover the dice")
+  start_over(tab)
   carve(tab, [2, 3, 4, 2, 3, 4])
   tab.click("Ask for a hint")
   tab.click("Guess these dice")
@@ -55,7 +52,7 @@ test "Undo takes back a hint but not its coins, and the same bench is paid for o
   tab.click("Undo")
   expect bench(tab) == "1 2 4 8 / 1 4 4 4" and tally(tab).starts_with("2 coins spent")
   tab.reload()
-  set_bench(tab, "8 4 2 1")
+  set_bench(tab, "8 4 2 1 / 1 4 4 4")
   expect take_hint(tab) == "8 _ 2 1 / 1 4 4 _" and tally(tab).starts_with("2 coins spent")
   expect take_hint(tab) == "8 6 2 1 / 1 4 4 _" and tally(tab).starts_with("4 coins spent")
 }
@@ -89,7 +86,7 @@ test "dice that will do leave no step to undo, and a hint keeps the earlier step
   tab = open_tab("/")
   carve(tab, [3, 2])
   for _ in 0..2 { tab.click("Ask for a hint") }
-  for earlier in ["1 3 / 1 2 blank", "1 3 / 1 blank blank", "1 blank / 1 blank blank"] {
+  for earlier in ["1 3 / 1 2 _", "1 3 / 1 _ _", "1 _ / 1 _ _"] {
     tab.click("Undo")
     expect bench(tab) == earlier
   }
@@ -114,7 +111,7 @@ test "any other bench counts as changed, in every tab and after a reload, until 
   carve(tab, [3, 2, 4])
   tab.click("Ask for a hint")
   match each("reorder", "Erase this face", "Clear", "Add a die", "Add a face to die 1") {
-    "reorder" => set_bench(other, "3 1")
+    "reorder" => set_bench(other, "3 1 / 1 2 4")
     button => other.click(button)
   }
 
@@ -136,7 +133,7 @@ test "two tabs share a hint, and neither pays for it again" {
   (first, second) = (open_tab("/"), open_tab("/"))
   carve(second, [3])
   first.click("Ask for a hint")
-  expect bench(second) == "1 3 / 1 2 blank" and speech(second) == "I've carved 2 on die 2."
+  expect bench(second) == "1 3 / 1 2 _" and speech(second) == "I've carved 2 on die 2."
   expect second.is_disabled("Undo")
   first.click("Undo")
   expect take_hint(second) == "1 3 / 1 2 _"
@@ -161,8 +158,8 @@ test "a saved hint on a bench of another shape is passed over" {
   expect tally(tab) == "1 coin spent · par is 5"
 }
 
-// The marked faces, each as its die and its side.
-fn marks(tab: BrowserTab) -> Text {
+// Each is written as its die and its side.
+fn marked_faces(tab: BrowserTab) -> Text {
   var found = List<Text>()
   for die in 0..3 {
     for side in 0..6 {
@@ -177,25 +174,25 @@ fn marks(tab: BrowserTab) -> Text {
 test "the faces that she changed stay marked until the bench next changes" {
   (tab, other) = (open_tab("/?cup=5"), open_tab("/?cup=5"))
   carve(tab, [2, 4, 8, 4, 4, 4])
-  expect marks(tab) == ""
+  expect marked_faces(tab) == ""
   tab.click("Ask for a hint")
-  expect marks(tab) == "1.3 2.4" and marks(other) == "1.3 2.4"
+  expect marked_faces(tab) == "1.3 2.4" and marked_faces(other) == "1.3 2.4"
 
   // None of these changes the bench.
   tab.click("Ask about 5")
   tab.press_in("Die 1, face 2: 2", "2")
   tab.reload()
-  expect marks(tab) == "1.3 2.4"
+  expect marked_faces(tab) == "1.3 2.4"
   tab.click("Ask for a hint")
-  expect marks(tab) == "1.3"
+  expect marked_faces(tab) == "1.3"
 
   (who, button) = each((tab, "Undo"), (tab, "Clear"), (tab, "Carve 7"), (other, "Add a die"))
   who.click(button)
-  expect marks(tab) == "" and marks(other) == ""
+  expect marked_faces(tab) == "" and marked_faces(other) == ""
 
   // They don't come back with the bench that she left.
   if button == "Undo" { tab.click("Carve 6") } else { who.click("Undo") }
-  expect bench(tab) == "1 2 6 8 / 1 4 4 blank" and marks(tab) == ""
+  expect bench(tab) == "1 2 6 8 / 1 4 4 _" and marked_faces(tab) == ""
 }
 
 test "the last hint's mark outlasts hearing that the dice will do, and damage to another cup" {
@@ -205,7 +202,7 @@ test "the last hint's mark outlasts hearing that the dice will do, and damage to
   save = tab.stored(:local, "dice-under-the-cup") else panic("the game is saved")
   tab.store(:local, "dice-under-the-cup", save.replace(`"cups":{`, `"cups":{"2":7,`))
   tab.reload()
-  expect marks(tab) == "2.3" and tally(tab) == "2 coins spent · par is 5"
+  expect marked_faces(tab) == "2.3" and tally(tab) == "2 coins spent · par is 5"
 }
 
 test "on a phone, her reply and the changed faces are in sight together" {
@@ -213,7 +210,7 @@ test "on a phone, her reply and the changed faces are in sight together" {
   (width, height) = each((360, 560), (740, 360))
   tab = open_tab("/?cup=12")
   tab.resize(width, height)
-  set_bench(tab, "9 / 1 / 1 _ _ _ _ 9")
+  set_bench(tab, "9 _ _ _ / 1 _ _ _ / 1 _ _ _ _ 9")
   tab.scroll_by(css(".bench"), 0.0, 330.0)
   tab.click("Ask for a hint")
   wait(1s)
@@ -237,7 +234,7 @@ test "on a phone, a marked 5 shows all five pips" {
   tab = open_tab("/?cup=9")
   tab.resize(390, 800)
   set_bench(tab, "1 2 5 6 / 1 3 3 5 _ 7")
-  expect take_hint(tab) == "1 2 5 6 / 1 3 3 5 5 7" and marks(tab) == "2.5"
+  expect take_hint(tab) == "1 2 5 6 / 1 3 3 5 5 7" and marked_faces(tab) == "2.5"
   expect tab.count(css(".marked circle")) == 5
   expect tab.bounding_box(css(".mark")).overlaps(tab.bounding_box(css("#face-1-4")))
   expect_marks_are_clear(tab)

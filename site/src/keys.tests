@@ -45,7 +45,7 @@ test "on a number's button, a digit carves but Backspace doesn't erase" {
   tab = open_tab("/")
   tab.click("Carve 3")
   tab.press("2")
-  expect bench(tab) == "1 3 / 1 2 blank"
+  expect bench(tab) == "1 3 / 1 2 _"
   tab.click("Carve 4")
   tab.press("backspace")
   expect bench(tab) == "1 3 / 1 2 4"
@@ -77,7 +77,7 @@ fn tab_stops(tab: BrowserTab) -> List<Text> {
 // The last face is the picked one, and so is the faces' one stop.
 test "at every Tab stop, up, down, Backspace and Delete change only a face that has the focus" {
   set_time_limit(120s)
-  (key, recut) = each(("up", "4"), ("down", "2"), ("backspace", "blank"), ("delete", "blank"))
+  (key, recut) = each(("up", "4"), ("down", "2"), ("backspace", "_"), ("delete", "_"))
   tab = open_tab("/")
   carve(tab, [2, 4, 3])
   tab.focus("How to play")

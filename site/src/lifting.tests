@@ -1,6 +1,8 @@
 // Lifting the cup. The first three tests are the ticket's cases.
 import test_tabs { BrowserTab, css, open_tab, wait }
-import ./player { bench, carve, hidden_row, lift, sets, speech, sums, tally, your_row }
+import ./player {
+  bench, carve, choose, hidden_row, lift, sets, speech, stars, start_over, sums, tally, your_row,
+}
 
 with test_tabs
 
@@ -72,7 +74,7 @@ test "the question goes when another tab wins, and the stars stand" {
   expect not first.is_visible(warning) and first.is_focused(css("#ending-title"))
   for tab in [first, second] {
     expect ending_title(tab) == "You found the very dice!"
-    expect tab.texts(css(".ending .stars")) == ["★★★"]
+    expect stars(tab) == "★★★"
   }
 }
 
@@ -81,16 +83,14 @@ test "the question goes when another tab lifts the cup, and isn't asked of the n
   first.click("Lift the cup")
   lift(second)
   expect not first.is_visible(warning) and ending_title(first) == "You lifted the cup"
-  second.click("Play it again")
-  second.click("Cover the dice")
+  start_over(second)
   expect not first.is_visible(warning) and hidden_row(first) == "? ? ? ? ? ? ?"
 }
 
 test "going back while it asks lifts neither cup" {
   tab = open_tab("/")
   carve(tab, [2])
-  tab.click("All cups")
-  tab.click(css(".cup-card strong", text: "Seeing Double"))
+  choose(tab, "Seeing Double")
   tab.click("Lift the cup")
   tab.back()
   expect not tab.is_visible(warning) and hidden_row(tab) == "? ? ? ? ? ? ?"

@@ -1,6 +1,6 @@
 // The little charts in "All cups". The first six tests are the ticket's cases.
 import test_tabs { BoundingBox, BrowserTab, css, open_tab, wait }
-import ./player { carve, lift, tally, uncover_all }
+import ./player { carve, lift, start_over, tally, uncover_all }
 
 with test_tabs
 
@@ -32,12 +32,6 @@ fn has_no_pictures(tab: BrowserTab) -> Bool {
   tab.count(css(".cup-card")) >= 16 and tab.count(css(".picture, .cup-card[aria-description]")) == 0
 }
 
-fn play_again(tab: BrowserTab) {
-  tab.click("Close")
-  tab.click("Play it again")
-  tab.click("Cover the dice")
-}
-
 test "carving alone earns no picture" {
   tab = open_tab("/")
   tab.click("All cups")
@@ -64,7 +58,8 @@ test "a win for no coins earns a picture, which lasts until the cup is played ag
     expect tab.count(css(".picture")) == 1 and tab.count(css(".picture :not(rect)")) == 0
   }
 
-  play_again(tab)
+  tab.click("Close")
+  start_over(tab)
   tab.click("All cups")
   expect has_no_pictures(tab)
 }
@@ -79,7 +74,8 @@ test "lifting a cup and winning it with a twin give the same picture" {
     expect tab.texts(css("{shelf_card(4)} .note")) == [note]
     expect description(tab, shelf_card(4)) == "Chart from 2: 1 2 3 4 3 2 1 0 0 0 0"
     expect heights(tab, shelf_card(4), 4) == "1 2 3 4 3 2 1 - - - -"
-    play_again(tab)
+    tab.click("Close")
+    start_over(tab)
     carve(tab, [2, 3, 4, 2, 3, 4])
     tab.click("Guess these dice")
   }
@@ -105,8 +101,7 @@ test "a picture keeps up with another tab" {
   tab.click("Guess these dice")
   expect description(watcher, shelf_card(2)) == "Chart from 2: 1 2 0 2 4 0 0 0 0"
   expect watcher.count(css(".picture .bar")) == 4
-  tab.click("Play it again")
-  tab.click("Cover the dice")
+  start_over(tab)
   expect has_no_pictures(watcher)
 }
 

@@ -1,7 +1,7 @@
 // No claim says what the page hands to the rules, or what it draws. So these tests play on the
 // page, and compare what it shows with a model that shares no code with the rules.
 import test_tabs { BrowserTab, css, open_tab }
-import ./player { hidden_row, speech, tally, your_row }
+import ./player { hidden_row, set_bench, speech, tally, written, your_row }
 
 with test_tabs
 
@@ -150,22 +150,6 @@ fn Model.expect_on(self, tab: BrowserTab) {
   expect @is_over() or tab.texts(css(".advice")) == [@advice(set)]
 }
 
-// Reshapes the bench as `set`, and carves each face that differs.
-fn carve_set(tab: BrowserTab, set: Numbers) {
-  if tab.count(css(".bench .die")) < set.size { tab.click("Add a die") }
-  if tab.count(css(".bench .die")) > set.size { tab.click("Remove a die") }
-  for die, faces in set {
-    buttons = css(".bench [id^=face-{die}-]")
-    while tab.count(buttons) < faces.size { tab.click("Add a face to die {die + 1}") }
-    while tab.count(buttons) > faces.size { tab.click("Take a face off die {die + 1}") }
-    for side, face in faces {
-      if tab.is_visible("Die {die + 1}, face {side + 1}: {face}") { continue }
-      tab.click(css("#face-{die}-{side}"))
-      tab.press("{face}")
-    }
-  }
-}
-
 type Digit = Int where 1 <= it <= 9
 
 // Dice that are picked freely go wrong at once, so most of these are close to the hidden ones.
@@ -219,12 +203,12 @@ fn play_out(steps: [Step]) {
       }
       :carve(trial) => if not games[cup].is_over() {
         set = trial.of(games[cup].hidden)
-        carve_set(tab, set)
+        set_bench(tab, written(set))
         games[cup].carved = set
       }
       :guess(trial) => if not games[cup].is_over() {
         set = trial.of(games[cup].hidden)
-        carve_set(tab, set)
+        set_bench(tab, written(set))
         tab.click("Guess these dice")
         games[cup].guess(set)
       }
@@ -234,7 +218,7 @@ fn play_out(steps: [Step]) {
       }
       :hint(trial) => if not games[cup].is_over() {
         set = trial.of(games[cup].hidden)
-        carve_set(tab, set)
+        set_bench(tab, written(set))
         games[cup].carved = set
         expect tab.is_enabled("Ask for a hint") == games[cup].can_hint(set)
         if games[cup].can_hint(set) {

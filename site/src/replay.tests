@@ -1,23 +1,12 @@
 // "Play it again", and the card that was picked, are about one ending. They go when it does.
-import test_tabs { BrowserTab, css, open_tab }
-import ./player { carve, hidden_row }
+import test_tabs { css, open_tab }
+import ./player { hidden_row, ordinary_dice, start_over, win }
 
 with test_tabs
 
-// The fourth cup hides Sicherman's four-sided dice, so these are a twin.
-fn win(tab: BrowserTab) {
-  carve(tab, [2, 3, 4, 2, 3, 4])
-  tab.click("Guess these dice")
-}
-
-fn start_over(tab: BrowserTab) {
-  tab.click("Play it again")
-  tab.click("Cover the dice")
-}
-
 test "a question that was left open can't erase the game that another tab has begun since" {
   (first, second) = (open_tab("/?cup=4"), open_tab("/?cup=4"))
-  win(first)
+  win(first, ordinary_dice)
   first.click("Play it again")
   start_over(second)
   second.click("Ask about 3")
@@ -27,10 +16,10 @@ test "a question that was left open can't erase the game that another tab has be
 
 test "a new ending lays the winning dice on the chart, whatever was picked in the last" {
   (first, second) = (open_tab("/?cup=4"), open_tab("/?cup=4"))
-  win(first)
+  win(first, ordinary_dice)
   first.click(css(".set:nth-child(4)"))
   start_over(second)
-  win(first)
+  win(first, ordinary_dice)
   expect first.texts(css(".set[aria-pressed=true] .eyebrow")) == ["Your twin · ordinary dice!"]
 }
 
@@ -40,12 +29,12 @@ type Steps = List<Step> where it.size <= 6
 test "the question and the picked card last just as long as their ending" (steps: Steps) {
   set_time_limit(120s)
   (here, elsewhere) = (open_tab("/?cup=4"), open_tab("/?cup=4"))
-  win(here)
+  win(here, ordinary_dice)
   var is_won = true, is_asking = false, has_picked = false, has_asked = false
   for step in steps {
     match step {
       :win_here | :win_elsewhere => if not is_won {
-        win(if step == :win_here { here } else { elsewhere })
+        win(if step == :win_here { here } else { elsewhere }, ordinary_dice)
         is_won = true
       }
       :offer => if is_won and not is_asking {

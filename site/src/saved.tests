@@ -1,5 +1,7 @@
-import test_tabs { BrowserTab, css, open_blank_tab, open_tab, wait }
-import ./player { carve, hidden_row, sets, speech, tally, uncover_all, your_row }
+import test_tabs { css, open_blank_tab, open_tab, wait }
+import ./player {
+  carve, choose, hidden_row, sets, speech, start_over, tally, uncover_all, your_row,
+}
 import ./rules/shelf
 
 with test_tabs
@@ -109,8 +111,7 @@ test "a yes works on a game from an old save, and when nothing can be saved" {
   for spent in ["2 coins", "0 coins"] {
     player.lift(tab)
     expect tab.is_visible("You lifted the cup") and tally(tab) == "{spent} spent · par is 5"
-    tab.click("Play it again")
-    tab.click("Cover the dice")
+    start_over(tab)
     expect hidden_row(tab) == "? ? ? ? ? ? ?"
   }
 }
@@ -122,11 +123,6 @@ test "the game can be played when nothing can be saved" {
   carve(tab, [3, 2, 4])
   tab.click("Guess these dice")
   expect tab.is_visible("You found the very dice!") and tally(tab) == "1 coin spent · par is 5"
-}
-
-fn choose(tab: BrowserTab, title: Str) {
-  tab.click("All cups")
-  tab.click(css(".cups:not(#unfinished) strong", text: title))
 }
 
 test "each cup keeps its own game, and the shelf shows how each stands" {
@@ -162,8 +158,7 @@ test "playing again asks first, and then covers everything" {
   tab.click("Play it again")
   tab.click("Cancel")
   expect hidden_row(tab) == "1 1 1 2 0 1 0"
-  tab.click("Play it again")
-  tab.click("Cover the dice")
+  start_over(tab)
   expect hidden_row(tab) == "? ? ? ? ? ? ?" and your_row(tab) == "1 0 0 0 0 0 0"
   expect tab.is_disabled("Undo")
 }

@@ -1,7 +1,9 @@
 // A question is about one game, even in a tab that sleeps through another's moves.
 // test/sleeping_tab.py has Chromium really put one to sleep.
 import test_tabs { BrowserTab, css, open_tab }
-import ./player { carve, hidden_row, lift, set_bench, tally }
+import ./player {
+  carve, first_dice, hidden_row, is_asking, is_over, lift, stars, start_over, tally, win,
+}
 
 with test_tabs
 
@@ -21,28 +23,16 @@ fn sleep_through(sleeper: BrowserTab, moves: fn(BrowserTab), is_heard: Bool = tr
   hand_over(other, sleeper, is_heard: is_heard)
 }
 
-fn win(tab: BrowserTab) {
-  carve(tab, [3, 2, 4])
-  tab.click("Guess these dice")
-}
-
-fn start_over(tab: BrowserTab) {
-  tab.click("Play it again")
-  tab.click("Cover the dice")
-}
-
-fn is_asking(tab: BrowserTab) -> Bool { tab.count(css("dialog")) > 0 }
-
 test "an old question about playing again goes, and a new one is about the new game" {
   tab = open_tab("/?cup=1")
   lift(tab)
   tab.click("Play it again")
   sleep_through(tab, other => {
     start_over(other)
-    win(other)
+    win(other, first_dice)
   })
 
-  expect not is_asking(tab) and tab.texts(css(".ending .stars")) == ["★★★"]
+  expect not is_asking(tab) and stars(tab) == "★★★"
   tab.click("Play it again")
   expect tab.is_visible("It will hide the same dice, and your stars for it will be erased.")
   tab.click("Cover the dice")
@@ -54,7 +44,7 @@ test "an old question about lifting goes, even if the new game has the very same
   tab = open_tab("/?cup=1")
   tab.click("Lift the cup")
   sleep_through(tab, other => {
-    win(other)
+    win(other, first_dice)
     start_over(other)
     if asks { other.click("Ask about 3") }
   })
@@ -76,17 +66,13 @@ type Move = ask | carve | win | lift | start_over | damage_another_cup
 
 // To start over, it ends the game first if need be, so that a few moves often span several games.
 fn make(tab: BrowserTab, move: Move) {
-  is_over = tab.count(css(".ending")) > 0
   match move {
     :ask => tab.click(css("#total-3"))
-    :carve => if not is_over { tab.click("Carve 2") }
-    :win => if not is_over {
-      set_bench(tab, "1 3 / 1 2 4")
-      tab.click("Guess these dice")
-    }
-    :lift => if not is_over { lift(tab) }
+    :carve => if not is_over(tab) { tab.click("Carve 2") }
+    :win => if not is_over(tab) { win(tab, first_dice) }
+    :lift => if not is_over(tab) { lift(tab) }
     :start_over => {
-      if not is_over { lift(tab) }
+      if not is_over(tab) { lift(tab) }
       start_over(tab)
     }
     :damage_another_cup => if tab.stored(:local, key) is some(save) {
@@ -104,7 +90,7 @@ fn leave_open(earlier: [Move], meanwhile: [Move]) {
     name => open_tab("/?cup=1", browser: name)
   ) else panic("there are four tabs")
   for move in earlier { make(other, move) }
-  (button, yes) = if other.count(css(".ending")) > 0 {
+  (button, yes) = if is_over(other) {
     ("Play it again", "Cover the dice")
   } else {
     ("Lift the cup", "Show me the dice")
@@ -165,9 +151,9 @@ test "a question also goes with a game that was cleared from the browser" {
   (tab, other) = (open_tab("/?cup=1"), open_tab("/?cup=1", browser: "other"))
   lift(tab)
   tab.click("Play it again")
-  win(other)
+  win(other, first_dice)
   hand_over(other, tab)
-  expect not is_asking(tab) and tab.texts(css(".ending .stars")) == ["★★★"]
+  expect not is_asking(tab) and stars(tab) == "★★★"
 }
 
 test "a tab that slept keeps no Undo from an earlier game" {

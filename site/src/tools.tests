@@ -36,7 +36,7 @@ test "tapping Undo and then the same spot goes back two steps" {
     expect not tab.overflows_horizontally(css("html"))
   }
 
-  expect bench(tab) == "1 4 / 1 2 2 / 1 3 blank"
+  expect bench(tab) == "1 4 / 1 2 2 / 1 3 _"
 }
 
 fn tools(tab: BrowserTab) -> List<BoundingBox> { tab.bounding_boxes(css(".bench header button")) }

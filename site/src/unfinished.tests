@@ -1,6 +1,6 @@
 // Any game that was begun can be found again under "All cups", without knowing its address.
-import test_tabs { BrowserTab, css, open_tab }
-import ./player { carve, hidden_row }
+import test_tabs { css, open_tab }
+import ./player { hidden_row, win, written }
 import ./rules/cup_id { CupId }
 
 with test_tabs
@@ -30,11 +30,9 @@ table code(kind: Kind) -> Str {
   :random    => "apprentice-0"
 }
 
-fn win(tab: BrowserTab, kind: Kind) {
+fn hidden_dice(kind: Kind) -> Text {
   id = CupId.parse(code(kind)) else panic("it's a cup's code")
-  if tab.is_enabled("Clear") { tab.click("Clear") }
-  for die in id.puzzle().cup.dice { carve(tab, die[1..].map(face => Int(face))) }
-  tab.click("Guess these dice")
+  written(id.puzzle().cup.dice.map(die => die.map(face => Int(face))))
 }
 
 test "the cards that say begun lead to just the unfinished games" (visits: Visits) {
@@ -49,7 +47,7 @@ test "the cards that say begun lead to just the unfinished games" (visits: Visit
       :asks => tab.click(css("#total-3"))
       :carves => tab.click("Carve 2")
       :wins => {
-        win(tab, visit.kind)
+        win(tab, hidden_dice(visit.kind))
         won.add(visit.kind)
       }
     }

@@ -17,7 +17,7 @@
 
 html {
   min-height: 100%;
-  scrollbar-gutter: stable; /* A taller bench may bring a scroll bar, which mustn't move its buttons. */
+  scrollbar-gutter: stable; /* src/views/tools.stet says why. */
   background: var(--felt) radial-gradient(ellipse 80% 560px at 25% 160px, #23604c, transparent) no-repeat;
 }
 

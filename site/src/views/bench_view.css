@@ -9,11 +9,6 @@
 
 header { display: flex; flex-wrap: wrap; align-items: center; }
 h2 { margin-inline-end: auto; font-size: 1.2rem; }
-.tools { display: flex; flex-wrap: wrap; }
-
-/* It's as wide for either label, so that no button moves when that changes. */
-.die-tool { width: 8.5em; }
-.strut { position: absolute; top: 0; width: 1px; visibility: hidden; }
 
 footer { display: flex; align-items: center; justify-content: space-between; gap: 0.6rem; margin-top: auto; padding-top: 0.6rem; border-top: 1px solid #ffffff1c; }
 footer button { flex: none; min-height: 2.6rem; }

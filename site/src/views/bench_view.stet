@@ -1,14 +1,14 @@
 // The bench, where the player carves trial dice.
 import icons { Icon }
-import page
 import widgets/list_keys
 import ../play
 import ../rules/advice
-import ../rules/bench { Edit, Spot }
+import ../rules/bench { Spot }
 import ../rules/dice { Face }
 import ../rules/game { hint_price, miss_price }
 import ../words
 import ./faces { FaceArt }
+import ./tools { EditButton, Tools }
 
 pub view BenchView() {
   <section class="panel bench" aria-label="Your dice" on.keydown={press_on_bench(event)}>
@@ -98,46 +98,6 @@ view HintButton() {
 fn ask_for_hint() {
   play.ask_for_hint()
   Window.scroll_into_view("carving")
-}
-
-view Tools() {
-  live has_room = play.trial.allows(:add_die)
-
-  // How far down the page the window reached, at the last press.
-  var reach = 0.0
-
-  fn hold_page_open() {
-    if page.rect("html") is some(whole) { @reach = F64(Window.size().1) - whole.y }
-  }
-
-  <div class="tools" on.pointerdown={hold_page_open()}>
-    <EditButton class="die-tool" change={if @has_room { :add_die } else { :remove_die }}>
-      if @has_room { "Add a die" } else { "Remove a die" }
-    </EditButton>
-    <EditButton change={:replace(play.blank_bench)}>"Clear"</EditButton>
-    <button
-      type="button"
-      class="ghost small"
-      disabled={not play.can_undo}
-      on.click={play.undo_edit()}
-    >
-      "Undo"
-    </button>
-    // Without this, a smaller bench could make the page scroll back from under the finger.
-    <div class="strut" style.height="{@reach}px"></div>
-  </div>
-}
-
-view EditButton(change: Edit, children: view(), ...button) {
-  <button
-    type="button"
-    class="ghost small"
-    disabled={not play.trial.allows(change)}
-    on.click={play.edit_bench(change)}
-    ...
-  >
-    children()
-  </button>
 }
 
 view FaceButton(spot: Spot, face: Face?) {

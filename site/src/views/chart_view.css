@@ -31,8 +31,7 @@
 .total { font-size: 0.95rem; font-weight: 700; }
 .hidden-count, .key-hidden { color: var(--brass); font-weight: 700; }
 .your-count, .key-yours { color: var(--mark); font-weight: 700; }
-/* A long count spills to the left here, or it would bring a scroll bar that moves the bench. */
-.column:last-child .your-count { direction: rtl; }
+.column:last-child .your-count { direction: rtl; } /* tools.stet says why. */
 .agrees { --mark: var(--agrees); }
 .over { --mark: var(--overflows); }
 .covered .hidden-count { color: var(--faded); font-weight: 400; }

@@ -1,8 +1,9 @@
 // What an ending says, and where it leaves the focus.
 import test_tabs { css, open_tab }
-import ./player { carve, open_ending, sets, unfold_sets }
+import ./player { carve, sets, unfold_sets }
 import ./rules/shelf
 import ./rules/twins
+import ./save_helpers { open_ending }
 
 with test_tabs
 

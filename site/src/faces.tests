@@ -1,8 +1,9 @@
 // How faces are drawn.
 import test_tabs { BrowserTab, css, open_tab }
-import ./player { carve, open_ending, unfold_sets }
+import ./player { carve, unfold_sets }
 import ./rules/family
 import ./rules/shelf
+import ./save_helpers { open_ending }
 
 with test_tabs
 

@@ -3,6 +3,7 @@ import json
 import test_tabs { BrowserTab, css, open_tab, wait }
 import ./player { bench, carve, hidden_row, set_bench, speech, stars, start_over, take_hint, tally }
 import ./rules/bench as bench_rules { Spot }
+import ./save_helpers { bench_of, damage_another_cup, game_of, store_game }
 
 with test_tabs
 
@@ -151,8 +152,7 @@ test "the focus stays on the button, and the next digit doesn't carve over the h
 
 test "a saved hint on a bench of another shape is passed over" {
   tab = open_tab("/")
-  save = `{"cups":{"1":{"moves":[{"ask":5},{"hint":{"dice":[[1,null],[1,null]]}}]}}}`
-  tab.store(:local, "dice-under-the-cup", save)
+  store_game(tab, 1, game_of(moves: [`{"ask":5}`, `{"hint":{"dice":[[1,null],[1,null]]}}`]))
   tab.reload()
   expect speech(tab) == "My dice make 5 in exactly 2 ways."
   expect tally(tab) == "1 coin spent · par is 5"
@@ -199,8 +199,7 @@ test "the last hint's mark outlasts hearing that the dice will do, and damage to
   tab = open_tab("/")
   carve(tab, [3, 2])
   for _ in 0..2 { tab.click("Ask for a hint") }
-  save = tab.stored(:local, "dice-under-the-cup") else panic("the game is saved")
-  tab.store(:local, "dice-under-the-cup", save.replace(`"cups":{`, `"cups":{"2":7,`))
+  damage_another_cup(tab)
   tab.reload()
   expect marked_faces(tab) == "2.3" and tally(tab) == "2 coins spent · par is 5"
 }
@@ -245,12 +244,9 @@ test "a mark is clear of every pip and numeral, on its own face and on its neigh
   tab = open_tab("/")
 
   // A phone wraps these dice, which puts their rows as close as they ever are.
-  dice = List.filled_by(3, die => List.filled_by(12, side => 1 + (die * 12 + side) % 24))
+  dice = List.filled_by(3, die => List.filled_by(12, side => some(1 + (die * 12 + side) % 24)))
   spots = List.filled_by(36, i => Spot { die: i / 12, side: i % 12 })
-  save = `{"cups":{"1":{"moves":[],"bench":{"dice":DICE},"marked":SPOTS}}}`
-    .replace("DICE", json.encode(dice))
-    .replace("SPOTS", json.encode(spots))
-  tab.store(:local, "dice-under-the-cup", save)
+  store_game(tab, 1, game_of(bench: bench_of(dice), marked: json.encode(spots)))
   for width in [320, 390, 700, 1280] {
     tab.resize(width, 800)
     expect tab.count(css(".mark")) == 36

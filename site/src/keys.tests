@@ -1,6 +1,7 @@
 // A key acts on the control that has the focus, wherever the mouse happens to be.
 import test_tabs { BrowserTab, css, open_tab, wait }
-import ./player { bench, carve, hidden_row, open_ending, speech, your_row }
+import ./player { bench, carve, hidden_row, speech, your_row }
+import ./save_helpers { open_ending }
 
 with test_tabs
 

@@ -3,6 +3,7 @@ import test_tabs { BrowserTab, css, open_tab, wait }
 import ./player {
   bench, carve, choose, hidden_row, lift, sets, speech, stars, start_over, sums, tally, your_row,
 }
+import ./save_helpers { stored_save }
 
 with test_tabs
 
@@ -13,12 +14,12 @@ fn ending_title(tab: BrowserTab) -> Text { tab.texts(css("#ending-title")).join(
 test "declining changes nothing, and a yes shows the dice and their twins, with no stars" {
   tab = open_tab("/?cup=4")
   tab.click("Ask about 4")
-  before = (tab.screen(), tab.stored(:local, "dice-under-the-cup"))
+  before = (tab.screen(), stored_save(tab))
   tab.click("Lift the cup")
   expect tab.is_visible(warning)
   tab.click("Cancel")
   expect hidden_row(tab) == "? ? 3 ? ? ? ? ? ? ? ?"
-  expect (tab.screen(), tab.stored(:local, "dice-under-the-cup")) == before
+  expect (tab.screen(), stored_save(tab)) == before
 
   lift(tab)
   for _ in 0..2 {

@@ -1,6 +1,7 @@
 // The little charts in "All cups". The first six tests are the ticket's cases.
 import test_tabs { BoundingBox, BrowserTab, css, open_tab, wait }
 import ./player { carve, lift, start_over, tally, uncover_all }
+import ./save_helpers { store_save, stored_save }
 
 with test_tabs
 
@@ -168,12 +169,12 @@ test "today's cup and an earlier day's have pictures" {
 test "an old save gets its pictures, and looking at them changes nothing" {
   tab = open_tab("/?cup=2")
   save = `{"cups":{"1":{"moves":[{"guess":[[1,3],[1,2,4]]}]},"2":{"moves":[{"ask":6}]}}}`
-  tab.store(:local, "dice-under-the-cup", save)
+  store_save(tab, save)
   tab.reload()
   before = tab.screen()
   tab.click("All cups")
   expect description(tab, shelf_card(1)) == "Chart from 2: 1 1 1 2 0 1 0"
   expect tab.count(css("{shelf_card(2)} .bar")) == 1
   tab.click("Close")
-  expect tab.screen() == before and tab.stored(:local, "dice-under-the-cup") == save
+  expect tab.screen() == before and stored_save(tab) == save
 }

@@ -2,6 +2,7 @@
 // page, and compare what it shows with a model that shares no code with the rules.
 import test_tabs { BrowserTab, css, open_tab }
 import ./player { hidden_row, set_bench, speech, tally, written, your_row }
+import ./save_helpers { stored_save }
 
 with test_tabs
 
@@ -242,14 +243,14 @@ fn play_out(steps: [Step]) {
   }
 
   tab = tabs[active]
-  before = tab.stored(:local, "dice-under-the-cup")
+  before = stored_save(tab)
   tab.click("All cups")
   for i, code in codes {
     card = css(".sheet-title + .cups > :nth-child({code})")
     expect tab.attribute(card, "aria-description") == games[i].picture()
   }
 
-  expect tab.stored(:local, "dice-under-the-cup") == before
+  expect stored_save(tab) == before
 }
 
 test "two tabs show what the model does, after any moves" (steps: Steps) {

@@ -1,7 +1,5 @@
 // What the page tests do and read, in a player's terms.
-import json
-import test_tabs { BrowserTab, css, open_blank_tab }
-import ./rules/dice { Dice }
+import test_tabs { BrowserTab, css }
 
 // The dice that cup 1 hides, and a twin of cup 4's.
 pub const first_dice = "1 3 / 1 2 4"
@@ -105,13 +103,4 @@ pub fn sets(tab: BrowserTab) -> List<Text> {
       List.filled_by(tab.count(css(rows)), die => tab.name_of(css("{rows}:nth-child({die + 2})")))
     "{labels[i]}: {faces.join(" / ")}"
   })
-}
-
-// Opens the ending of a cup on the shelf, from a save in which these dice won it.
-pub fn open_ending(cup: Int, winner: Dice, browser: Str = "tab") -> BrowserTab {
-  tab = open_blank_tab(browser: browser)
-  save = `{"cups":{"CUP":{"moves":[{"guess":DICE}]}}}`.replace("CUP", "{cup}")
-  tab.store(:local, "dice-under-the-cup", save.replace("DICE", json.encode(winner)))
-  tab.visit("/?cup={cup}")
-  tab
 }

@@ -3,6 +3,7 @@ import ./player {
   carve, choose, hidden_row, sets, speech, start_over, tally, uncover_all, your_row,
 }
 import ./rules/shelf
+import ./save_helpers { game_of, guess_of, save_key, save_of, store_game, store_save }
 
 with test_tabs
 
@@ -37,7 +38,7 @@ test "two tabs share a game, and one's Undo can't wipe out the other's carving" 
 
 test "a bad address or a damaged save gives the first cup" {
   tab = open_tab("/?cup=99")
-  tab.store(:local, "dice-under-the-cup", each("nonsense", `{"cups":{"1":{"bench":{"dice":[]}}}}`))
+  store_save(tab, each("nonsense", `{"cups":{"1":{"bench":{"dice":[]}}}}`))
   tab.reload()
   expect your_row(tab) == "1 0 0 0 0 0 0"
 }
@@ -46,8 +47,7 @@ test "a bad address or a damaged save gives the first cup" {
 test "a saved guess that no bench could have made is passed over, and the other moves stand" {
   guessed = each("[[2,3,4,5,5,7]]", "[]", "[[],[]]", "[{List.filled(70, "[1,1]").join(",")}]")
   tab = open_tab("/")
-  save = `{"cups":{"1":{"moves":[{"ask":5},{"guess":DICE}]}}}`.replace("DICE", guessed)
-  tab.store(:local, "dice-under-the-cup", save)
+  store_game(tab, 1, game_of(moves: [`{"ask":5}`, guess_of(guessed)]))
   tab.reload()
   expect speech(tab) == "My dice make 5 in exactly 2 ways."
   expect hidden_row(tab) == "? ? ? 2 ? ? ?" and tally(tab) == "1 coin spent · par is 5"
@@ -57,10 +57,10 @@ test "a face that's out of range in one cup doesn't cost the stars of another" {
   tab = open_tab("/?cup=2")
   save =
     `{"cups":{"1":{"moves":[{"guess":[[1,3],[1,2,4]]}]},"2":{"moves":[{"guess":[[1,25],[1,2]]}]}}}`
-  tab.store(:local, "dice-under-the-cup", save)
+  store_save(tab, save)
   tab.reload()
   tab.click("Ask about 3")
-  expect tab.stored(:local, "dice-under-the-cup.replaced") == save
+  expect tab.stored(:local, "{save_key}.replaced") == save
   tab.click("All cups")
   expect tab.texts(css(".cup-card .note"))[0] == "d2 + d3 ★★★"
 }
@@ -83,15 +83,18 @@ const junk: List<Text> = [
 test "damage to a part of the save loses only that part, even after the next move" {
   set_time_limit(120s)
   (part, damage) = (each(Part.all), each(junk))
-  save =
-    `{"cups":{"1":{"moves":[{"ask":5},MOVE,{"ask":7}],"bench":BENCH},"3":CUP},"last_played":LAST}`
-      .replace("MOVE", if part == :a_move { damage } else { `{"ask":6}` })
-      .replace("BENCH", if part == :the_bench { damage } else { `{"dice":[[1,3],[1,null,null]]}` })
-      .replace("CUP", if part == :another_cup { damage } else { `{"moves":[{"ask":2}]}` })
-      .replace("LAST", if part == :last_played { damage } else { `"3"` })
+  moves: List<Text> = [`{"ask":5}`, if part == :a_move { damage } else { `{"ask":6}` }, `{"ask":7}`]
+  carved = if part == :the_bench { damage } else { `{"dice":[[1,3],[1,null,null]]}` }
+  save = save_of(
+    [
+      (1, game_of(moves: moves, bench: carved)),
+      (3, if part == :another_cup { damage } else { `{"moves":[{"ask":2}]}` }),
+    ],
+    last_played: if part == :last_played { damage } else { `"3"` },
+  )
 
   other = open_tab("/?cup=2")
-  other.store(:local, "dice-under-the-cup", save)
+  store_save(other, save)
   tab = open_tab("/")
   expect tab.address() == if part == :last_played { "/?cup=1" } else { "/?cup=3" }
   other.click("Ask about 3")
@@ -105,7 +108,7 @@ test "damage to a part of the save loses only that part, even after the next mov
 
 test "a yes works on a game from an old save, and when nothing can be saved" {
   tab = open_tab("/?cup=1")
-  tab.store(:local, "dice-under-the-cup", `{"cups":{"1":{"moves":[{"ask":5}]}}}`)
+  store_game(tab, 1, game_of(moves: [`{"ask":5}`]))
   tab.set_storage_full(each(false, true))
   tab.click("Ask about 3")
   for spent in ["2 coins", "0 coins"] {

@@ -4,24 +4,11 @@ import test_tabs { BrowserTab, css, open_tab }
 import ./player {
   carve, first_dice, hidden_row, is_asking, is_over, lift, stars, start_over, tally, win,
 }
+import ./save_helpers { damage_another_cup, hand_over, sleep_through }
 
 with test_tabs
 
-const key = "dice-under-the-cup"
 const covered = "? ? ? ? ? ? ?"
-
-// A tab that wakes finds only the latest save. So each of these has a browser to itself, and hears
-// of another's moves when it's handed that one's save.
-fn hand_over(from: BrowserTab, to: BrowserTab, is_heard: Bool = true) {
-  to.store(:local, key, from.stored(:local, key), is_heard: is_heard)
-}
-
-fn sleep_through(sleeper: BrowserTab, moves: fn(BrowserTab), is_heard: Bool = true) {
-  other = open_tab(sleeper.address(), browser: "other")
-  hand_over(sleeper, other)
-  moves(other)
-  hand_over(other, sleeper, is_heard: is_heard)
-}
 
 test "an old question about playing again goes, and a new one is about the new game" {
   tab = open_tab("/?cup=1")
@@ -75,9 +62,7 @@ fn make(tab: BrowserTab, move: Move) {
       if not is_over(tab) { lift(tab) }
       start_over(tab)
     }
-    :damage_another_cup => if tab.stored(:local, key) is some(save) {
-      tab.store(:local, key, save.replace(`"cups":{"1"`, `"cups":{"2":7,"1"`))
-    }
+    :damage_another_cup => damage_another_cup(tab)
   }
 }
 

@@ -1,7 +1,7 @@
 // Undo, Clear and the button that adds or removes a die stay where a finger last found them.
-import json
 import test_tabs { BoundingBox, BrowserTab, css, open_blank_tab, open_tab, wait }
 import ./player { bench, carve }
+import ./save_helpers { bench_of, game_of, store_game }
 
 with test_tabs
 
@@ -41,13 +41,6 @@ test "tapping Undo and then the same spot goes back two steps" {
 
 fn tools(tab: BrowserTab) -> List<BoundingBox> { tab.bounding_boxes(css(".bench header button")) }
 
-fn put_on_bench(tab: BrowserTab, cup: Int, dice: List<List<Int?>>) {
-  save = `{"cups":{"CUP":{"bench":{"dice":DICE}}}}`
-    .replace("CUP", "{cup}")
-    .replace("DICE", json.encode(dice))
-  tab.store(:local, "dice-under-the-cup", save)
-}
-
 // All of its 1,728 combinations are in the last column of cup 12's chart.
 const largest: List<List<Int?>> = List.filled(3, List.filled(12, some(8)))
 
@@ -56,12 +49,12 @@ test "at any width, the buttons have the same places for any bench" {
   tab = if each(true, false) { open_on_touch_screen(12, 320) } else { open_tab("/?cup=12") }
   for width in List.filled_by(16, i => 320 + i * 8) + [600, 601, 900, 901, 1280, 1920] {
     tab.resize(width, 900)
-    put_on_bench(tab, 12, [[1, none], [1, none]])
+    store_game(tab, 12, game_of(bench: bench_of([[1, none], [1, none]])))
     places = tools(tab)
     expect places.size == 3
     benches: List<List<List<Int?>>> = [[[1, 2], [1, 2], [none, none]], largest[..2], largest]
     for dice in benches {
-      put_on_bench(tab, 12, dice)
+      store_game(tab, 12, game_of(bench: bench_of(dice)))
       expect tools(tab) == places and not tab.overflows_horizontally(css("html"))
     }
   }
@@ -73,7 +66,7 @@ const taps = [1, 2, 0, 0, 2, 2, 1, 1, 0, 1]
 test "the buttons stay put as they're tapped, even if the page has scrolled and gets shorter" {
   set_time_limit(120s)
   tab = open_on_touch_screen(1, each(390, 320, 700, 1280))
-  put_on_bench(tab, 1, largest)
+  store_game(tab, 1, game_of(bench: bench_of(largest)))
   tab.scroll_by(css("h1"), 0.0, tab.bounding_box(css(".bench")).y)
   wait(1s)
   places = tools(tab)

@@ -8,6 +8,19 @@ const approval = "Nothing that you've uncovered rules these dice out."
 
 fn advice(tab: BrowserTab) -> Text { tab.texts(css(".advice")).join(" ") }
 
+test "the advice follows the bench, and blank faces can't be guessed" {
+  tab = open_tab("/")
+  expect tab.is_visible("3 faces are still blank.") and tab.is_disabled("Guess these dice")
+  tab.click("Ask about 3")
+  expect tab.is_visible("Your dice need more ways to make 3.")
+  carve(tab, [2, 4, 2])
+  expect tab.is_visible("Your dice make 3 in too many ways.")
+  carve(tab, [4])
+  expect tab.is_visible("Nothing that you've uncovered rules these dice out.")
+  for _ in 0..3 { tab.click("Raise this face by 1") }
+  expect tab.is_visible("Your dice can make a total that's off the chart.")
+}
+
 test "dice with too many combinations are warned of, but are judged and charged as usual" {
   warning = "Your dice have 8 combinations, and the hidden dice have 6. Add or take off faces."
   tab = open_tab("/")

@@ -5,12 +5,37 @@ import ./save_helpers { open_ending }
 
 with test_tabs
 
+test "the arrow keys move along the chart without asking" {
+  tab = open_tab("/")
+  tab.focus("Ask about 2")
+  for key in ["left", "right", "right", "enter"] { tab.press(key) }
+  expect hidden_row(tab) == "? ? 1 ? ? ? ?"
+}
+
 test "the arrows move along the chart while the mouse rests on another column" {
   tab = open_tab("/")
   tab.focus("Ask about 5")
   tab.hover("Ask about 4")
   for key in ["right", "right", "enter"] { tab.press(key) }
   expect hidden_row(tab) == "? ? ? ? ? 1 ?"
+}
+
+test "dice can be carved from the keyboard" {
+  tab = open_tab("/")
+  tab.click("Die 1, face 2: blank")
+  for key in ["9", "0", "ctrl+5", "2", "left", "left", "left", "up"] { tab.press(key) }
+  expect tab.is_focused("Die 1, face 2: 10")
+  expect tab.texts(css("#face-0-1 text")) == ["10"]
+  expect tab.is_visible("Die 2, face 2: 2")
+  for key in ["backspace", "left", "down"] { tab.press(key) }
+  expect tab.is_visible("Die 1, face 2: blank") and tab.is_focused("Die 1, face 1: 1")
+}
+
+test "typing carves after a number has been clicked" {
+  tab = open_tab("/")
+  carve(tab, [3])
+  tab.press("2")
+  expect tab.is_visible("Die 2, face 2: 2")
 }
 
 // A screen reader moves the focus like this, without a click.

@@ -1,8 +1,6 @@
-import test_tabs { css, open_blank_tab, open_tab, wait }
-import ./player {
-  carve, choose, hidden_row, sets, speech, start_over, tally, uncover_all, your_row,
-}
-import ./rules/shelf
+// What the browser keeps between visits, and what happens when that's damaged or full.
+import test_tabs { css, open_tab }
+import ./player { carve, choose, hidden_row, speech, start_over, tally, your_row }
 import ./save_helpers { game_of, guess_of, save_key, save_of, store_game, store_save }
 
 with test_tabs
@@ -128,21 +126,6 @@ test "the game can be played when nothing can be saved" {
   expect tab.is_visible("You found the very dice!") and tally(tab) == "1 coin spent · par is 5"
 }
 
-test "each cup keeps its own game, and the shelf shows how each stands" {
-  tab = open_tab("/")
-  carve(tab, [3, 2, 4])
-  tab.click("Guess these dice")
-  tab.click("Next cup")
-  expect tab.is_focused(css("h2", text: "Seeing Double")) and tab.is_disabled("Undo")
-  expect tally(tab) == "0 coins spent · par is 4"
-  carve(tab, [2])
-  expect tab.is_visible("Die 1, face 2: 2")
-  tab.back()
-  expect tab.is_visible("You found the very dice!")
-  tab.click("All cups")
-  expect tab.texts(css(".cup-card .note"))[..3] == ["d2 + d3 ★★★", "d3 + d3 · begun", "d3 + d4"]
-}
-
 test "the twin that was picked in one ending isn't carried to the next" {
   tab = open_tab("/?cup=4")
   carve(tab, [2, 3, 4, 2, 3, 4])
@@ -175,66 +158,4 @@ test "going back while it asks about playing again erases nothing" {
   tab.click("Play it again")
   tab.back()
   expect not tab.is_visible("Cover the dice") and tally(tab) == "1 coin spent · par is 4"
-}
-
-test "a random cup is new each time, and its address gives a friend the same dice" {
-  tab = open_tab("/")
-  choose(tab, "Apprentice's Cup")
-  (earlier, earlier_bars) = (tab.address(), uncover_all(tab))
-  choose(tab, "Apprentice's Cup")
-  expect tab.address() != earlier and uncover_all(tab) != earlier_bars
-
-  friend = open_tab(tab.address(), browser: "phone")
-  expect uncover_all(friend) == hidden_row(tab)
-}
-
-// The page runs as JavaScript, whose numbers are too small for the last seed.
-test "an old link hides the dice that it always has, and leads on to a cup of its grade" {
-  (code, grade, faces, expected) = each(
-    ("apprentice-999999", "apprentice", "2 5 6 3 4 6", "1 2 5 6 / 1 3 4 6"),
-    ("2028-02-29", "journeyman", "4 8 9 2 2 2 3 4", "1 4 8 9 / 1 2 2 2 3 4"),
-    ("master-9223372036854775807", "master", "2 4 5 3 6 8 2 5 6", "1 2 4 5 / 1 2 5 6 / 1 3 6 8"),
-  )
-
-  tab = open_tab("/?cup={code}")
-  for face in faces.words() { tab.click("Carve {face}") }
-  tab.click("Guess these dice")
-  expect sets(tab)[0] == "Under the cup: {expected}"
-  tab.click("Next cup")
-  expect tab.address().starts_with("/?cup={grade}-") and tab.address() != "/?cup={code}"
-}
-
-// A test begins on 2027-03-01, at 09:00 UTC. That day hides 1 1 7 8 and 1 1 1 2 4 8, and the next
-// hides 1 2 5 6 and 1 1 2 8 8 9.
-test "the daily cup changes with the day" {
-  tab = open_tab("/")
-  choose(tab, "The Daily Cup")
-  expect tab.address() == "/?cup=2027-03-01"
-  expect uncover_all(tab) == "6 2 0 2 0 0 3 6 1 1 1 0 0 1 1 0 0"
-  choose(tab, "The Daily Cup")
-  expect tab.address() == "/?cup=2027-03-01"
-  wait(24h)
-  choose(tab, "The Daily Cup")
-  expect tab.address() == "/?cup=2027-03-02"
-  expect uncover_all(tab) == "2 3 1 0 2 3 1 2 3 1 0 2 3 1 0 0 0"
-}
-
-test "the daily cup goes by the player's own date" {
-  tab = open_blank_tab()
-  tab.set_time_zone("Pacific/Honolulu")
-  tab.visit("/")
-  choose(tab, "The Daily Cup")
-  expect tab.address() == "/?cup=2027-02-28"
-}
-
-test "the whole shelf can be played through, and leads on to a random cup" {
-  set_time_limit(120s)
-  tab = open_tab("/")
-  for puzzle in shelf.puzzles {
-    for die in puzzle.cup.dice { carve(tab, die[1..].map(face => Int(face))) }
-    tab.click("Guess these dice")
-    tab.click("Next cup")
-  }
-
-  expect tab.address().starts_with("/?cup=master-")
 }

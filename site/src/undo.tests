@@ -1,8 +1,33 @@
 // Undo takes back this tab's edits, until another tab changes the same bench.
 import test_tabs { css, open_tab }
-import ./player { carve, your_row }
+import ./player { carve, hidden_row, tally, your_row }
 
 with test_tabs
+
+test "a face can be carved again or erased, and Undo takes back even Clear" {
+  tab = open_tab("/")
+  expect tab.is_disabled("Undo") and tab.is_disabled("Clear")
+  carve(tab, [2, 3, 4])
+  tab.click("Die 1, face 2: 2")
+  carve(tab, [4])
+  expect your_row(tab) == "1 0 1 2 0 1 1"
+  tab.click("Erase this face")
+  expect your_row(tab) == "1 0 1 1 0 0 0"
+  tab.click("Clear")
+  expect your_row(tab) == "1 0 0 0 0 0 0"
+  for _ in 0..2 { tab.click("Undo") }
+  expect your_row(tab) == "1 0 1 2 0 1 1"
+}
+
+test "Clear and Undo give back no coin, and cover no bar" {
+  tab = open_tab("/")
+  tab.click("Ask about 5")
+  carve(tab, [2])
+  for button in ["Clear", "Undo", "Undo"] {
+    tab.click(button)
+    expect hidden_row(tab) == "? ? ? 2 ? ? ?" and tally(tab) == "1 coin spent · par is 5"
+  }
+}
 
 test "Clear can still be undone after a question in another tab" {
   (first, second) = (open_tab("/?cup=1"), open_tab(each("/?cup=1", "/?cup=2")))

@@ -1,9 +1,12 @@
 // The ending: its stars, its cards, and where it leaves the focus.
 import test_tabs { css, open_tab }
-import ./player { carve, hidden_row, sets, speech, stars, sums, tally, unfold_sets, your_row }
+import ./player {
+  carve, hidden_row, lift, ordinary_dice, sets, speech, stars, start_over, sums, tally, unfold_sets,
+  win, your_row,
+}
 import ./rules/shelf
 import ./rules/twins
-import ./save_helpers { open_ending }
+import ./save_helpers { open_ending, sleep_through }
 
 with test_tabs
 
@@ -109,4 +112,37 @@ test "Show more hands the focus to the first card that it uncovers, and picks no
   expect tab.texts(css(".set[aria-pressed=true] .eyebrow")) == ["Under the cup"]
   tab.press("tab")
   expect tab.is_focused(css(".set:nth-child(8)"))
+}
+
+test "a new ending lays the winning dice on the chart, whatever was picked in the last" {
+  (first, second) = (open_tab("/?cup=4"), open_tab("/?cup=4"))
+  win(first, ordinary_dice)
+  first.click(css(".set:nth-child(4)"))
+  start_over(second)
+  win(first, ordinary_dice)
+  expect first.texts(css(".set[aria-pressed=true] .eyebrow")) == ["Your twin · ordinary dice!"]
+}
+
+test "the twin that was picked in one ending isn't carried to the next" {
+  tab = open_tab("/?cup=4")
+  carve(tab, [2, 3, 4, 2, 3, 4])
+  tab.click("Guess these dice")
+  tab.click(css(".set:nth-child(4)"))
+  tab.click("Next cup")
+  carve(tab, [2, 6, 8, 4, 4, 9])
+  tab.click("Guess these dice")
+  expect tab.texts(css(".set[aria-pressed=true] .eyebrow")) == ["Under the cup"]
+}
+
+test "a tab that slept keeps no picked card or unfolded list from an earlier ending" {
+  tab = open_tab("/?cup=9")
+  lift(tab)
+  tab.click("Show 5 more")
+  tab.click(css("#set-2"))
+  sleep_through(tab, other => {
+    start_over(other)
+    lift(other)
+  })
+
+  expect tab.is_visible("Show 5 more") and tab.count(css("#set-0[aria-pressed=true]")) == 1
 }

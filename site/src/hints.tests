@@ -1,4 +1,4 @@
-// Asking for a hint. The first five tests are the ticket's cases.
+// Asking for a hint.
 import json
 import test_tabs { BrowserTab, css, open_tab, wait }
 import ./player { bench, carve, hidden_row, set_bench, speech, stars, start_over, take_hint, tally }

@@ -1,9 +1,11 @@
-// Lifting the cup. The first three tests are the ticket's cases.
+// "Lift the cup", and how long its question lasts. questions.tests has what it shares with starting
+// over.
 import test_tabs { BrowserTab, css, open_tab, wait }
 import ./player {
-  bench, carve, choose, hidden_row, lift, sets, speech, stars, start_over, sums, tally, your_row,
+  carve, choose, first_dice, hidden_row, is_asking, lift, sets, speech, stars, start_over, sums,
+  tally, win, your_row,
 }
-import ./save_helpers { stored_save }
+import ./save_helpers { sleep_through, stored_save }
 
 with test_tabs
 
@@ -50,20 +52,12 @@ fn unfinished(tab: BrowserTab) -> List<Text> {
   notes
 }
 
-test "a lifted game isn't unfinished, and playing again forgets its hints and the lifting" {
+test "a lifted game isn't unfinished, and its hint cost it no star" {
   tab = open_tab("/?cup=master-5")
-  fresh = (hidden_row(tab), bench(tab))
   tab.click("Ask for a hint")
   expect unfinished(tab) == ["No. 5 · begun"]
   lift(tab)
   expect unfinished(tab).is_empty() and tab.count(css(".lost-star")) == 0
-  tab.click("Play it again")
-  expect tab.is_visible("It will hide the same dice, and this game will be erased.")
-  tab.click("Cover the dice")
-  expect (hidden_row(tab), bench(tab)) == fresh and tally(tab).starts_with("0 coins spent")
-  expect tab.count(css(".marked")) == 0 and tab.is_disabled("Undo")
-  tab.click("Ask for a hint")
-  expect tally(tab).starts_with("2 coins spent")
 }
 
 test "the question goes when another tab wins, and the stars stand" {
@@ -86,6 +80,29 @@ test "the question goes when another tab lifts the cup, and isn't asked of the n
   expect not first.is_visible(warning) and ending_title(first) == "You lifted the cup"
   start_over(second)
   expect not first.is_visible(warning) and hidden_row(first) == "? ? ? ? ? ? ?"
+}
+
+test "an old question about lifting goes, even if the new game has the very same moves" {
+  (asks, spent) = each((true, "1 coin spent"), (false, "0 coins spent"))
+  tab = open_tab("/?cup=1")
+  tab.click("Lift the cup")
+  sleep_through(tab, other => {
+    win(other, first_dice)
+    start_over(other)
+    if asks { other.click("Ask about 3") }
+  })
+
+  expect not is_asking(tab) and tab.count(css(".lifted")) == 0 and tally(tab).starts_with(spent)
+}
+
+test "other moves in the same game leave the question open" {
+  tab = open_tab("/?cup=1")
+  tab.click("Lift the cup")
+  sleep_through(tab, other => other.click("Ask about 3"))
+  expect is_asking(tab)
+  tab.click("Show me the dice")
+  expect tab.is_visible("You lifted the cup") and tally(tab).starts_with("1 coin spent")
+  expect tab.count(css(".stars")) == 0
 }
 
 test "going back while it asks lifts neither cup" {

@@ -1,4 +1,4 @@
-// The little charts in "All cups". The first six tests are the ticket's cases.
+// The little charts in "All cups".
 import test_tabs { BoundingBox, BrowserTab, css, open_tab, wait }
 import ./player { carve, lift, start_over, tally, uncover_all }
 import ./save_helpers { store_save, stored_save }

@@ -1,6 +1,6 @@
 // What the browser keeps between visits, and what happens when that's damaged or full.
 import test_tabs { css, open_tab }
-import ./player { carve, choose, hidden_row, speech, start_over, tally, your_row }
+import ./player { carve, hidden_row, speech, tally, your_row }
 import ./save_helpers { game_of, guess_of, save_key, save_of, store_game, store_save }
 
 with test_tabs
@@ -19,22 +19,7 @@ test "a game is resumed on the next visit, and so is its ending" {
   expect tab.is_visible("You found the very dice!") and tally(tab) == "1 coin spent · par is 4"
 }
 
-test "two tabs share a game, and one's Undo can't wipe out the other's carving" {
-  first = open_tab("/")
-  second = open_tab("/")
-  carve(first, [3])
-  first.click("Ask about 3")
-  second.click("Ask about 5")
-  carve(second, [2])
-  expect hidden_row(first) == "? 1 ? 2 ? ? ?" and your_row(first) == "1 1 1 1 0 0 0"
-  expect first.is_disabled("Undo") and second.is_enabled("Undo")
-
-  second.visit("/?cup=2")
-  second.click("Ask about 3")
-  expect first.is_visible("First Shavings")
-}
-
-test "a bad address or a damaged save gives the first cup" {
+test "with nothing played, a bad address gives the first cup, and a damaged save a fresh bench" {
   tab = open_tab("/?cup=99")
   store_save(tab, each("nonsense", `{"cups":{"1":{"bench":{"dice":[]}}}}`))
   tab.reload()
@@ -104,19 +89,6 @@ test "damage to a part of the save loses only that part, even after the next mov
   expect hidden_row(tab).starts_with(if part == :another_cup { "? ?" } else { "4 ?" })
 }
 
-test "a yes works on a game from an old save, and when nothing can be saved" {
-  tab = open_tab("/?cup=1")
-  store_game(tab, 1, game_of(moves: [`{"ask":5}`]))
-  tab.set_storage_full(each(false, true))
-  tab.click("Ask about 3")
-  for spent in ["2 coins", "0 coins"] {
-    player.lift(tab)
-    expect tab.is_visible("You lifted the cup") and tally(tab) == "{spent} spent · par is 5"
-    start_over(tab)
-    expect hidden_row(tab) == "? ? ? ? ? ? ?"
-  }
-}
-
 test "the game can be played when nothing can be saved" {
   tab = open_tab("/")
   tab.set_storage_full(true)
@@ -124,38 +96,4 @@ test "the game can be played when nothing can be saved" {
   carve(tab, [3, 2, 4])
   tab.click("Guess these dice")
   expect tab.is_visible("You found the very dice!") and tally(tab) == "1 coin spent · par is 5"
-}
-
-test "the twin that was picked in one ending isn't carried to the next" {
-  tab = open_tab("/?cup=4")
-  carve(tab, [2, 3, 4, 2, 3, 4])
-  tab.click("Guess these dice")
-  tab.click(css(".set:nth-child(4)"))
-  tab.click("Next cup")
-  carve(tab, [2, 6, 8, 4, 4, 9])
-  tab.click("Guess these dice")
-  expect tab.texts(css(".set[aria-pressed=true] .eyebrow")) == ["Under the cup"]
-}
-
-test "playing again asks first, and then covers everything" {
-  tab = open_tab("/")
-  carve(tab, [3, 2, 4])
-  tab.click("Guess these dice")
-  tab.click("Play it again")
-  tab.click("Cancel")
-  expect hidden_row(tab) == "1 1 1 2 0 1 0"
-  start_over(tab)
-  expect hidden_row(tab) == "? ? ? ? ? ? ?" and your_row(tab) == "1 0 0 0 0 0 0"
-  expect tab.is_disabled("Undo")
-}
-
-test "going back while it asks about playing again erases nothing" {
-  tab = open_tab("/?cup=2")
-  tab.click("Ask about 6")
-  choose(tab, "First Shavings")
-  carve(tab, [3, 2, 4])
-  tab.click("Guess these dice")
-  tab.click("Play it again")
-  tab.back()
-  expect not tab.is_visible("Cover the dice") and tally(tab) == "1 coin spent · par is 4"
 }

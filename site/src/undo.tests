@@ -1,6 +1,7 @@
 // Undo takes back this tab's edits, until another tab changes the same bench.
 import test_tabs { css, open_tab }
-import ./player { carve, hidden_row, tally, your_row }
+import ./player { carve, hidden_row, lift, start_over, tally, your_row }
+import ./save_helpers { sleep_through }
 
 with test_tabs
 
@@ -37,6 +38,33 @@ test "Clear can still be undone after a question in another tab" {
   expect first.is_enabled("Undo")
   first.click("Undo")
   expect your_row(first) == "1 1 1 2 0 1 0"
+}
+
+test "two tabs share a game, and one's Undo can't wipe out the other's carving" {
+  first = open_tab("/")
+  second = open_tab("/")
+  carve(first, [3])
+  first.click("Ask about 3")
+  second.click("Ask about 5")
+  carve(second, [2])
+  expect hidden_row(first) == "? 1 ? 2 ? ? ?" and your_row(first) == "1 1 1 1 0 0 0"
+  expect first.is_disabled("Undo") and second.is_enabled("Undo")
+
+  second.visit("/?cup=2")
+  second.click("Ask about 3")
+  expect first.is_visible("First Shavings")
+}
+
+test "a tab that slept keeps no Undo from an earlier game" {
+  tab = open_tab("/?cup=1")
+  carve(tab, [2])
+  sleep_through(tab, other => {
+    lift(other)
+    start_over(other)
+    carve(other, [2])
+  })
+
+  expect tab.is_disabled("Undo")
 }
 
 type Act = carve | clear | undo | ask

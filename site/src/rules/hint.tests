@@ -32,7 +32,7 @@ test hinted {
   7, "24 24 24 / 24 24 / 24 24 24" => "_ _ _ / _ _ / _ _ _"
 }
 
-// The rest is a model in the ticket's words. It finds its aims by brute force.
+// The rest is a model of README.md's rules for a hint. It finds its aims by brute force.
 fn every_aim(hiding: Cup, sides: [Int], top: Face) -> List<Dice> {
   totals = rolls(hiding.dice)
   every_set(sides, top).filter(set => rolls(set) == totals)

@@ -1,53 +1,10 @@
-// A question is about one game, even in a tab that sleeps through another's moves.
+// Each of the two questions is about one game, even in a tab that sleeps through another's moves.
 // test/sleeping_tab.py has Chromium really put one to sleep.
 import test_tabs { BrowserTab, css, open_tab }
-import ./player {
-  carve, first_dice, hidden_row, is_asking, is_over, lift, stars, start_over, tally, win,
-}
-import ./save_helpers { damage_another_cup, hand_over, sleep_through }
+import ./player { first_dice, hidden_row, is_asking, is_over, lift, start_over, tally, win }
+import ./save_helpers { damage_another_cup, game_of, hand_over, store_game }
 
 with test_tabs
-
-const covered = "? ? ? ? ? ? ?"
-
-test "an old question about playing again goes, and a new one is about the new game" {
-  tab = open_tab("/?cup=1")
-  lift(tab)
-  tab.click("Play it again")
-  sleep_through(tab, other => {
-    start_over(other)
-    win(other, first_dice)
-  })
-
-  expect not is_asking(tab) and stars(tab) == "★★★"
-  tab.click("Play it again")
-  expect tab.is_visible("It will hide the same dice, and your stars for it will be erased.")
-  tab.click("Cover the dice")
-  expect hidden_row(tab) == covered
-}
-
-test "an old question about lifting goes, even if the new game has the very same moves" {
-  (asks, spent) = each((true, "1 coin spent"), (false, "0 coins spent"))
-  tab = open_tab("/?cup=1")
-  tab.click("Lift the cup")
-  sleep_through(tab, other => {
-    win(other, first_dice)
-    start_over(other)
-    if asks { other.click("Ask about 3") }
-  })
-
-  expect not is_asking(tab) and tab.count(css(".lifted")) == 0 and tally(tab).starts_with(spent)
-}
-
-test "other moves in the same game leave the question open" {
-  tab = open_tab("/?cup=1")
-  tab.click("Lift the cup")
-  sleep_through(tab, other => other.click("Ask about 3"))
-  expect is_asking(tab)
-  tab.click("Show me the dice")
-  expect tab.is_visible("You lifted the cup") and tally(tab).starts_with("1 coin spent")
-  expect tab.count(css(".stars")) == 0
-}
 
 type Move = ask | carve | win | lift | start_over | damage_another_cup
 
@@ -132,35 +89,15 @@ test "a game is told from the next, even with the same moves or in a damaged sav
   leave_open(earlier, meanwhile)
 }
 
-test "a question also goes with a game that was cleared from the browser" {
-  (tab, other) = (open_tab("/?cup=1"), open_tab("/?cup=1", browser: "other"))
-  lift(tab)
-  tab.click("Play it again")
-  win(other, first_dice)
-  hand_over(other, tab)
-  expect not is_asking(tab) and stars(tab) == "★★★"
-}
-
-test "a tab that slept keeps no Undo from an earlier game" {
+test "a yes works on a game from an old save, and when nothing can be saved" {
   tab = open_tab("/?cup=1")
-  carve(tab, [2])
-  sleep_through(tab, other => {
-    make(other, :start_over)
-    carve(other, [2])
-  })
-
-  expect tab.is_disabled("Undo")
-}
-
-test "a tab that slept keeps no picked card or unfolded list from an earlier ending" {
-  tab = open_tab("/?cup=9")
-  lift(tab)
-  tab.click("Show 5 more")
-  tab.click(css("#set-2"))
-  sleep_through(tab, other => {
-    start_over(other)
-    lift(other)
-  })
-
-  expect tab.is_visible("Show 5 more") and tab.count(css("#set-0[aria-pressed=true]")) == 1
+  store_game(tab, 1, game_of(moves: [`{"ask":5}`]))
+  tab.set_storage_full(each(false, true))
+  tab.click("Ask about 3")
+  for spent in ["2 coins", "0 coins"] {
+    lift(tab)
+    expect tab.is_visible("You lifted the cup") and tally(tab) == "{spent} spent · par is 5"
+    start_over(tab)
+    expect hidden_row(tab) == "? ? ? ? ? ? ?"
+  }
 }

@@ -1,6 +1,6 @@
 // The address always names the cup that shows, and the player is told if their link named none.
 import test_tabs { BrowserTab, css, open_tab, wait }
-import ./player { choose, lift, sets, start_over, tally }
+import ./player { choose, lift, sets, speech, start_over, tally }
 import ./rules/shelf
 
 with test_tabs
@@ -59,6 +59,16 @@ test "any code that names no cup gets the notice, and no other address does" {
   tab = open_tab("/{query}")
   expect tab.is_visible(notice) == broken.has(query)
   if broken.has(query) { expect_cup(tab, 1) }
+}
+
+test "another spelling of a code opens the same game, and stays in the address" {
+  tab = open_tab("/?cup=08")
+  expect tab.texts(css("#cup-title")) == ["The Colonel's Pair"]
+  expect not tab.is_visible(notice) and tab.address() == "/?cup=08"
+  tab.click("Ask about 7")
+  tab.visit("/?cup=8")
+  expect speech(tab) == "My dice make 7 in exactly 6 ways."
+  expect tally(tab) == "1 coin spent · par is 9"
 }
 
 test "the notice can be dismissed, and the focus goes to the cup" {

@@ -80,3 +80,11 @@ fn looks(tab: BrowserTab) -> (Text, List<Int>, Text?) {
     tab.attribute(css("#total-2 .outline"), "height"),
   )
 }
+
+test "a chart that's too wide for a phone says how far it runs" {
+  (cup, width, lines): (Int, Int, List<Text>) =
+    each((5, 390, ["The chart runs to 18 →"]), (4, 390, []), (5, 1280, []))
+  tab = open_tab("/?cup={cup}")
+  tab.resize(width, 800)
+  expect tab.texts(css(".runs-on")) == lines
+}

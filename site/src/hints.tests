@@ -1,7 +1,9 @@
 // Asking for a hint.
 import json
 import test_tabs { BrowserTab, css, open_tab, wait }
-import ./player { bench, carve, hidden_row, set_bench, speech, stars, start_over, take_hint, tally }
+import ./player {
+  bench, carve, hidden_row, marked_faces, set_bench, speech, stars, start_over, take_hint, tally,
+}
 import ./rules/bench as bench_rules { Spot }
 import ./save_helpers { bench_of, damage_another_cup, game_of, store_game }
 
@@ -158,19 +160,6 @@ test "a saved hint on a bench of another shape is passed over" {
   expect tally(tab) == "1 coin spent · par is 5"
 }
 
-// Each is written as its die and its side.
-fn marked_faces(tab: BrowserTab) -> Text {
-  var found = List<Text>()
-  for die in 0..3 {
-    for side in 0..6 {
-      face = css("#face-{die}-{side}.marked[aria-description]")
-      if tab.count(face) > 0 { found.push("{die + 1}.{side + 1}") }
-    }
-  }
-
-  found.join(" ")
-}
-
 test "the faces that she changed stay marked until the bench next changes" {
   (tab, other) = (open_tab("/?cup=5"), open_tab("/?cup=5"))
   carve(tab, [2, 4, 8, 4, 4, 4])
@@ -202,6 +191,19 @@ test "the last hint's mark outlasts hearing that the dice will do, and damage to
   damage_another_cup(tab)
   tab.reload()
   expect marked_faces(tab) == "2.3" and tally(tab) == "2 coins spent · par is 5"
+}
+
+test "the line beside the button comes back with the bench that she left, but the mark doesn't" {
+  reply = "I've carved 2 on die 2."
+  tab = open_tab("/?cup=1")
+  tab.resize(390, 800)
+  tab.click("Ask for a hint")
+  expect speech(tab) == reply and tab.texts(css(".echo")) == [reply] and marked_faces(tab) == "2.2"
+  tab.click("Undo")
+  expect speech(tab) == reply and tab.texts(css(".echo")).is_empty() and marked_faces(tab) == ""
+  set_bench(tab, "1 _ / 1 2 _")
+  expect tab.texts(css(".echo")) == [reply] and marked_faces(tab) == ""
+  expect tally(tab) == "2 coins spent · par is 5"
 }
 
 test "on a phone, her reply and the changed faces are in sight together" {

@@ -56,6 +56,19 @@ pub fn set_bench(tab: BrowserTab, dice: Str) {
   }
 }
 
+// The faces that a hint has marked, each as its die and its side.
+pub fn marked_faces(tab: BrowserTab) -> Text {
+  var found = List<Text>()
+  for die in 0..3 {
+    for side in 0..6 {
+      face = css("#face-{die}-{side}.marked[aria-description]")
+      if tab.count(face) > 0 { found.push("{die + 1}.{side + 1}") }
+    }
+  }
+
+  found.join(" ")
+}
+
 // Asks for a hint, and returns the bench.
 pub fn take_hint(tab: BrowserTab) -> Text {
   tab.click("Ask for a hint")

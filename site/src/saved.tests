@@ -1,7 +1,7 @@
 // What the browser keeps between visits, and what happens when that's damaged or full.
-import test_tabs { css, open_tab }
-import ./player { carve, hidden_row, speech, tally, your_row }
-import ./save_helpers { game_of, guess_of, save_key, save_of, store_game, store_save }
+import test_tabs { css, open_blank_tab, open_tab }
+import ./player { bench, carve, hidden_row, marked_faces, speech, tally, your_row }
+import ./save_helpers { game_of, guess_of, save_key, save_of, store_game, store_save, stored_save }
 
 with test_tabs
 
@@ -17,6 +17,32 @@ test "a game is resumed on the next visit, and so is its ending" {
   tab.click("Guess these dice")
   tab.reload()
   expect tab.is_visible("You found the very dice!") and tally(tab) == "1 coin spent · par is 4"
+}
+
+test "a save has the form that it always has, and opens as it was left" {
+  save = `{"cups":{"1":{"moves":[{"ask":5},{"hint":{"dice":[[1,null],[1,null,null]]}}],"bench":{"dice":[[1,null],[1,2,null]]},"marked":[{"die":1,"side":1}],"restarts":1}},"last_played":"1"}`
+  tab = open_tab("/?cup=1")
+  player.lift(tab)
+  player.start_over(tab)
+  tab.click("Ask about 5")
+  tab.click("Ask for a hint")
+  expect stored_save(tab) == save
+
+  later = open_blank_tab(browser: "other")
+  store_save(later, save)
+  later.visit("/")
+  expect bench(later) == "1 _ / 1 2 _" and marked_faces(later) == "2.2"
+  expect tally(later) == "3 coins spent · par is 5" and speech(later) == "I've carved 2 on die 2."
+}
+
+test "a save that isn't JSON is set aside, and play goes on" {
+  tab = open_blank_tab()
+  store_save(tab, "nonsense")
+  tab.visit("/")
+  tab.click("Ask about 5")
+  tab.reload()
+  expect tab.address() == "/?cup=1" and tally(tab) == "1 coin spent · par is 5"
+  expect tab.stored(:local, "{save_key}.unread") == "nonsense"
 }
 
 test "with nothing played, a bad address gives the first cup, and a damaged save a fresh bench" {

@@ -1,6 +1,6 @@
 // Undo takes back this tab's edits, until another tab changes the same bench.
 import test_tabs { css, open_tab }
-import ./player { carve, hidden_row, lift, start_over, tally, your_row }
+import ./player { bench, carve, hidden_row, lift, start_over, tally, your_row }
 import ./save_helpers { sleep_through }
 
 with test_tabs
@@ -28,6 +28,14 @@ test "Clear and Undo give back no coin, and cover no bar" {
     tab.click(button)
     expect hidden_row(tab) == "? ? ? 2 ? ? ?" and tally(tab) == "1 coin spent · par is 5"
   }
+}
+
+test "a reload ends Undo" {
+  tab = open_tab("/?cup=1")
+  carve(tab, [3, 2, 4])
+  tab.click("Clear")
+  tab.reload()
+  expect bench(tab) == "1 _ / 1 _ _" and tab.is_disabled("Undo")
 }
 
 test "Clear can still be undone after a question in another tab" {

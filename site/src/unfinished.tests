@@ -1,6 +1,6 @@
 // Any game that was begun can be found again under "All cups", without knowing its address.
 import test_tabs { css, open_tab }
-import ./player { hidden_row, win, written }
+import ./player { choose, hidden_row, stars, win, written }
 import ./rules/cup_id { CupId }
 
 with test_tabs
@@ -13,8 +13,19 @@ test "a random cup that was left for another can be taken up again" {
   earlier.close()
   tab = open_tab("/")
   tab.click("All cups")
+  expect tab.is_visible("Left unfinished")
   tab.click(css(".cup-card .note", text: "No. 5 · begun"))
   expect hidden_row(tab).starts_with("? ? 2 ?")
+}
+
+test "a random cup that's won has no card, but its address still leads to its stars" {
+  tab = open_tab("/?cup=apprentice-0")
+  win(tab, "1 1 3 6 / 1 3 6 7")
+  choose(tab, "First Shavings")
+  tab.click("All cups")
+  expect tab.count(css(".cup-card")) == 16 and not tab.is_visible("Left unfinished")
+  tab.visit("/?cup=apprentice-0")
+  expect tab.is_visible("You found the very dice!") and stars(tab) == "★★★"
 }
 
 type Kind = on_shelf | today | yesterday | random

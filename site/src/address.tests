@@ -17,18 +17,18 @@ test "the address of a resumed game gives a friend the same cup" {
 
 // The page runs as JavaScript, whose numbers are too small for the last seed.
 test "an old link hides the dice that it always has, and leads on to a cup of its grade" {
-  (code, grade, faces, expected) = each(
+  (old_code, grade, faces, expected) = each(
     ("apprentice-999999", "apprentice", "2 5 6 3 4 6", "1 2 5 6 / 1 3 4 6"),
     ("2028-02-29", "journeyman", "4 8 9 2 2 2 3 4", "1 4 8 9 / 1 2 2 2 3 4"),
     ("master-9223372036854775807", "master", "2 4 5 3 6 8 2 5 6", "1 2 4 5 / 1 2 5 6 / 1 3 6 8"),
   )
 
-  tab = open_tab("/?cup={code}")
+  tab = open_tab("/?cup={old_code}")
   for face in faces.words() { tab.click("Carve {face}") }
   tab.click("Guess these dice")
   expect sets(tab)[0] == "Under the cup: {expected}"
   tab.click("Next cup")
-  expect tab.address().starts_with("/?cup={grade}-") and tab.address() != "/?cup={code}"
+  expect tab.address().starts_with("/?cup={grade}-") and tab.address() != "/?cup={old_code}"
 }
 
 const notice = "That link names no cup, so these may not be the dice you were sent."

@@ -1,5 +1,6 @@
 import icons { Icon }
 import widgets/dialog
+import ./address
 import ./play
 import ./saved
 import ./views/bench_view { BenchView }
@@ -41,8 +42,8 @@ view Page() {
         <Icon name={icons.layout_grid}/>"All cups"
       </button>
     </header>
-    if play.stand_in is not none { <BrokenLinkNotice/> }
-    <main key={play.id.code()}>
+    if address.shows_notice { <BrokenLinkNotice/> }
+    <main key={address.id.code()}>
       <div class="table">
         <CupView/>
         <section id="board" class="panel board" aria-label="The chart">
@@ -65,7 +66,7 @@ view Page() {
         <ShelfView
           on.choose={
             @shows_shelf = false
-            play.open(value)
+            address.open(value)
           }
         />
       </Sheet>
@@ -80,7 +81,12 @@ view Page() {
 view BrokenLinkNotice() {
   <div class="alert warning notice">
     <p role="alert">"That link names no cup, so these may not be the dice you were sent."</p>
-    <button type="button" class="ghost icon" aria-label="Dismiss" on.click={play.dismiss_notice()}>
+    <button
+      type="button"
+      class="ghost icon"
+      aria-label="Dismiss"
+      on.click={address.dismiss_notice()}
+    >
       <Icon name={icons.x}/>
     </button>
   </div>

@@ -1,14 +1,12 @@
 // The state of the table, and everything that the player can do to it.
-import router
 import extra/undo
+import ./address
 import ./rules/aim
 import ./rules/bench { Bench, Edit, Spot }
 import ./rules/columns
-import ./rules/cup_id { CupId }
 import ./rules/dice { Face }
 import ./rules/family
 import ./rules/hint
-import ./rules/maker { Grade }
 import ./rules/par
 import ./rules/progress { Progress }
 import ./saved
@@ -24,16 +22,10 @@ var picked_relative: Int? = none
 // The total that was last pointed at.
 pub var spotlight: Int? = none
 
-// The cup that was opened for a link that named none, for as long as the notice says so.
-pub var stand_in: CupId? = none
-
-live code = router.query("cup") else ""
-live addressed = CupId.parse(@code)
-pub live id = @addressed else saved.last_played() else CupId.shelved(1)
-pub live puzzle = @id.puzzle()
+pub live puzzle = address.id.puzzle()
 pub live par_coins = par.of(@puzzle.cup)
 
-pub live so_far = saved.progress_of(@id)
+pub live so_far = saved.progress_of(address.id)
 live replayed = progress.replay(@puzzle.cup, @so_far.moves)
 pub live game = @replayed.0
 pub live reply = @replayed.1
@@ -80,27 +72,6 @@ pub live examined = @picked_relative else @relatives.find_where(it => it.role ==
 pub live overlaid = @relatives.get(@examined)?.dice else @trial.carved()
 pub live chart = columns.of(@game, @overlaid)
 
-// Once the address names the cup, it can be shared, and play in another tab can't swap it.
-task complete_address {
-  run while @addressed is none
-
-  if @code != "" { @stand_in = @id }
-  router.replace(address_of(@id))
-}
-
-task leave_stand_in {
-  run while @stand_in is some(cup) and cup != @id
-
-  @stand_in = none
-}
-
-pub fn dismiss_notice() {
-  @stand_in = none
-  Window.focus("cup-title")
-}
-
-fn address_of(cup: CupId) -> Href { "?cup={cup.code()}" }
-
 // This changes whenever one game takes another's place. A view that has it as its key starts
 // afresh then, and so withdraws its question.
 pub var game_key = 0
@@ -116,7 +87,7 @@ task notice_new_game {
 
 // Another tab can end the game too, or start it over.
 task tidy_table {
-  restart on @id, @game_key, @game.winner, @game.is_lifted
+  restart on address.id, @game_key, @game.winner, @game.is_lifted
 
   @history.clear()
   @picked = none
@@ -131,23 +102,8 @@ task forget_history {
   if @own_bench != @trial { @history.clear() }
 }
 
-pub fn fresh_cup(grade: Grade) -> CupId { :fresh(grade, Random.below(1_000_000)) }
-
-pub fn open(cup: CupId) {
-  router.push(address_of(cup))
-  Window.focus("cup-title")
-}
-
-pub fn open_next() {
-  open(match @id {
-    :shelved(_) => @id.next_on_shelf() else fresh_cup(:master)
-    :daily(_) => fresh_cup(:journeyman)
-    :fresh(grade, _) => fresh_cup(grade)
-  })
-}
-
 pub fn start_over(asked_about: Progress) {
-  saved.erase(@id, asked_about)
+  saved.erase(address.id, asked_about)
   Window.focus("cup-title")
 }
 
@@ -157,16 +113,16 @@ pub fn examine(relative: Int) { @picked_relative = relative }
 
 pub fn ask(total: Int) {
   point_at(total)
-  if not @game.is_over() { saved.ask(@id, total) }
+  if not @game.is_over() { saved.ask(address.id, total) }
 }
 
-pub fn guess() { saved.guess(@id, @trial) }
+pub fn guess() { saved.guess(address.id, @trial) }
 
-pub fn lift(asked_about: Progress) { saved.lift(@id, asked_about) }
+pub fn lift(asked_about: Progress) { saved.lift(address.id, asked_about) }
 
 pub fn ask_for_hint() {
   before = copy @trial
-  saved.ask_for_hint(@id, before)
+  saved.ask_for_hint(address.id, before)
   if @trial == before { return }
   @history.record(before)
   @own_bench = @trial
@@ -189,7 +145,7 @@ pub fn undo_edit() {
 
 fn keep_bench(take edited: Bench) {
   @own_bench = edited
-  saved.keep_bench(@id, edited)
+  saved.keep_bench(address.id, edited)
 }
 
 // It moves on to the next blank face, so that a whole set can be carved without stopping.

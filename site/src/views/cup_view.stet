@@ -1,5 +1,6 @@
 // The cup on the table, and what's known about it.
 import widgets/dialog
+import ../address
 import ../play
 import ../rules/dice { Dice }
 import ../rules/game { question_price }
@@ -9,7 +10,7 @@ import ./faces { FaceArt }
 pub view CupView() {
   <section class="cup-side" aria-label="The cup">
     <hgroup>
-      <p class="eyebrow">{play.id.caption()}</p>
+      <p class="eyebrow">{address.id.caption()}</p>
       <h2 id="cup-title" tabindex="-1">{play.puzzle.title}</h2>
     </hgroup>
     <svg class="scene" class.lifted={play.game.is_over()} viewBox="0 0 280 190" aria-hidden="true">

@@ -1,5 +1,6 @@
 // What takes the bench's place once the cup is lifted.
 import widgets/dialog
+import ../address
 import ../play
 import ../rules/dice
 import ../rules/family { Member, Role }
@@ -64,7 +65,7 @@ pub view Ending() {
         <button type="button" class="ghost" on.click={@is_offering_replay = true}>
           "Play it again"
         </button>
-        <button type="button" class="primary" on.click={play.open_next()}>"Next cup"</button>
+        <button type="button" class="primary" on.click={address.open_next()}>"Next cup"</button>
       </div>
     </header>
     if play.game.hint_cost_a_star(play.par_coins) {

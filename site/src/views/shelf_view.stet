@@ -1,7 +1,7 @@
 // The dialog in which a cup is chosen.
 import icons { Icon }
 import locale
-import ../play
+import ../address
 import ../rules/cup_id { CupId, ShelfNumber }
 import ../rules/maker { Grade }
 import ../rules/picture { Picture }
@@ -32,7 +32,7 @@ pub view ShelfView(on.choose: CupId) {
       <CupCard cup={:daily(today)} mark="{today.day}" on.click={on.choose(:daily(today))}/>
     }
     for grade in Grade.all {
-      <button type="button" class="plain cup-card" on.click={on.choose(play.fresh_cup(grade))}>
+      <button type="button" class="plain cup-card" on.click={on.choose(address.fresh_cup(grade))}>
         <Icon name={icons.dices}/>
         <strong>"{grade.title}'s Cup"</strong>
         <span class="note">"{sides_text(grade.sides())} · random"</span>
@@ -59,7 +59,7 @@ view CupCard(cup: CupId, mark: Str, detail: Text? = none, ...button) {
   <button
     type="button"
     class="plain cup-card"
-    aria-current={if cup == play.id { "true" }}
+    aria-current={if cup == address.id { "true" }}
     aria-description={@drawn.map(it => words.of_picture(it))}
     ...
   >

@@ -1,6 +1,6 @@
 // Carving the bench, and which face the next cut goes on.
 import test_tabs { open_tab }
-import ./player { bench, carve }
+import ./player { bench }
 
 with test_tabs
 
@@ -10,7 +10,7 @@ test "carving goes on after the picked face is taken away" {
   tab.click("Add a die")
   tab.click("Die 3, face 2: blank")
   tab.click("Remove a die")
-  carve(tab, [3])
+  player.carve(tab, [3])
   expect tab.is_visible("Die 1, face 2: 3")
 }
 
@@ -22,6 +22,6 @@ test "−1 leaves a blank face alone, +1 stays on its face, and a new shape drop
   expect bench(tab) == "1 2 / 1 _ _"
   tab.click("Die 2, face 3: blank")
   tab.click("Add a face to die 1")
-  carve(tab, [4])
+  player.carve(tab, [4])
   expect bench(tab) == "1 2 4 / 1 _ _"
 }

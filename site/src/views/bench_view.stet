@@ -1,6 +1,7 @@
 // The bench, where the player carves trial dice.
 import icons { Icon }
 import widgets/list_keys
+import ../carving
 import ../play
 import ../rules/advice
 import ../rules/bench { Spot }
@@ -17,7 +18,7 @@ pub view BenchView() {
       <Tools/>
     </header>
     <div id="carving" class="carving">
-      for die, faces in play.trial.dice key die {
+      for die, faces in carving.trial.dice key die {
         <div class="die">
           <div class="faces">
             for side, face in faces key side {
@@ -43,17 +44,17 @@ pub view BenchView() {
     <footer>
       <div>
         <p class="advice" aria-live="polite">
-          {words.advice(advice.of(play.trial, play.game.clues, play.chart))}
+          {words.advice(advice.of(carving.trial, play.game.clues, play.chart))}
         </p>
         <p class="note">
-          if play.can_guess {
+          if carving.can_guess {
             "A wrong guess costs {words.coins(miss_price)}."
           } else {
             "Pick a face, then a number. Carve them all to make a guess."
           }
         </p>
       </div>
-      <button type="button" class="primary" disabled={not play.can_guess} on.click={guess()}>
+      <button type="button" class="primary" disabled={not carving.can_guess} on.click={guess()}>
         "Guess these dice"
       </button>
     </footer>
@@ -62,7 +63,7 @@ pub view BenchView() {
 
 // On a small screen, the dice maker's answer would be out of sight.
 fn guess() {
-  play.guess()
+  play.guess(carving.trial)
   if play.game.is_over() { Window.focus("ending-title") }
   if play.reply is :miss(miss) {
     play.point_at(miss.total)
@@ -80,12 +81,12 @@ view HintButton() {
     class="hint"
     aria-label="Ask for a hint"
     aria-description="Costs {@price}"
-    disabled={not play.can_hint}
+    disabled={not carving.can_hint}
     on.click={ask_for_hint()}
   >
     <span>"Ask for a hint"</span> <span class="note price">{@price}</span>
   </button>
-  if not play.can_hint {
+  if not carving.can_hint {
     <p class="note hint-note">"Hints need dice shaped like the hidden ones."</p>
   }
 
@@ -96,13 +97,13 @@ view HintButton() {
 }
 
 fn ask_for_hint() {
-  play.ask_for_hint()
+  carving.ask_for_hint()
   Window.scroll_into_view("carving")
 }
 
 view FaceButton(spot: Spot, face: Face?) {
   live label = if face is some(number) { "{number}" } else { "blank" }
-  live is_marked = play.marked.has(spot)
+  live is_marked = carving.marked.has(spot)
 
   <button
     type="button"
@@ -111,10 +112,10 @@ view FaceButton(spot: Spot, face: Face?) {
     class.marked={@is_marked}
     aria-label="Die {spot.die + 1}, face {spot.side + 1}: {@label}"
     aria-description={if @is_marked { "Changed by the hint" }}
-    aria-pressed={spot == play.spot}
-    tabindex={if spot == play.spot { 0 } else { -1 }}
-    on.click={play.pick(spot)}
-    on.focus={play.pick(spot)}
+    aria-pressed={spot == carving.spot}
+    tabindex={if spot == carving.spot { 0 } else { -1 }}
+    on.click={carving.pick(spot)}
+    on.focus={carving.pick(spot)}
     on.keydown={press_on_face(event)}
   >
     <svg viewBox="0 0 40 40" aria-hidden="true"><FaceArt face={face} die={spot.die}/></svg>
@@ -127,9 +128,9 @@ fn press_on_face(event: KeyEvent) {
   if event.ctrl or event.meta or event.alt { return }
 
   match event.key {
-    "ArrowUp" => play.nudge(1)
-    "ArrowDown" => play.nudge(-1)
-    "Backspace" | "Delete" => play.erase()
+    "ArrowUp" => carving.nudge(1)
+    "ArrowDown" => carving.nudge(-1)
+    "Backspace" | "Delete" => carving.erase_face()
     else => return
   }
 
@@ -140,17 +141,17 @@ fn press_on_bench(event: KeyEvent) {
   if event.ctrl or event.meta or event.alt { return }
 
   if event.key.to_int() is some(digit) and digit > 0 {
-    play.carve(Face(digit))
+    carving.carve(Face(digit))
   } else if list_keys.move_for(event.key, :row) is some(move) {
-    spots = play.trial.spots()
-    next = list_keys.item_after(move, spots.find(play.spot), spots.size, :wrap, _ => true)
-    play.pick(spots[next else return])
+    spots = carving.trial.spots()
+    next = list_keys.item_after(move, spots.find(carving.spot), spots.size, :wrap, _ => true)
+    carving.pick(spots[next else return])
   } else {
     return
   }
 
   event.prevent_default()
-  Window.focus("face-{play.spot.die}-{play.spot.side}")
+  Window.focus("face-{carving.spot.die}-{carving.spot.side}")
 }
 
 view Punches() {
@@ -160,7 +161,7 @@ view Punches() {
         type="button"
         class="punch"
         aria-label="Carve {number}"
-        on.click={play.carve(Face(number))}
+        on.click={carving.carve(Face(number))}
       >
         "{number}"
       </button>
@@ -169,7 +170,7 @@ view Punches() {
       type="button"
       class="punch tool"
       aria-label="Lower this face by 1"
-      on.click={play.nudge(-1)}
+      on.click={carving.nudge(-1)}
     >
       "−1"
     </button>
@@ -177,11 +178,16 @@ view Punches() {
       type="button"
       class="punch tool"
       aria-label="Raise this face by 1"
-      on.click={play.nudge(1)}
+      on.click={carving.nudge(1)}
     >
       "+1"
     </button>
-    <button type="button" class="punch tool" aria-label="Erase this face" on.click={play.erase()}>
+    <button
+      type="button"
+      class="punch tool"
+      aria-label="Erase this face"
+      on.click={carving.erase_face()}
+    >
       <Icon name={icons.eraser}/>
     </button>
   </div>

@@ -1,4 +1,5 @@
 // An addition table, with a cell for each combination of the faces that are laid on the chart.
+import ../carving
 import ../play
 import ../rules/bench { TrialDie }
 import ../rules/dice { Face }
@@ -9,7 +10,7 @@ pub view SumsView() {
   live set = if play.game.is_over() {
     play.overlaid.map(die => die.map(face => some(face)))
   } else {
-    play.trial.dice
+    carving.trial.dice
   }
 
   <section class="panel sums" aria-label="Table of sums">

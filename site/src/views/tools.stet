@@ -9,23 +9,23 @@
 //   of the window. So each press first stretches an unseen strut from the top of the page to the
 //   foot of the window, and the page can't get shorter than that.
 import browser
-import ../play
+import ../carving
 import ../rules/bench { Edit }
 
 pub view Tools() {
-  live has_room = play.trial.allows(:add_die)
+  live has_room = carving.trial.allows(:add_die)
   var strut_height = 0.0
 
   <div class="tools" on.pointerdown={@strut_height = foot_of_window()}>
     <EditButton class="die-tool" change={if @has_room { :add_die } else { :remove_die }}>
       if @has_room { "Add a die" } else { "Remove a die" }
     </EditButton>
-    <EditButton change={:replace(play.blank_bench)}>"Clear"</EditButton>
+    <EditButton change={:replace(carving.blank_bench)}>"Clear"</EditButton>
     <button
       type="button"
       class="ghost small"
-      disabled={not play.can_undo}
-      on.click={play.undo_edit()}
+      disabled={not carving.can_undo}
+      on.click={carving.undo_change()}
     >
       "Undo"
     </button>
@@ -41,8 +41,8 @@ pub view EditButton(change: Edit, children: view(), ...button) {
   <button
     type="button"
     class="ghost small"
-    disabled={not play.trial.allows(change)}
-    on.click={play.edit_bench(change)}
+    disabled={not carving.trial.allows(change)}
+    on.click={carving.edit_bench(change)}
     ...
   >
     children()

@@ -1,6 +1,7 @@
 import icons { Icon }
 import widgets/dialog
 import ./address
+import ./board
 import ./play
 import ./saved
 import ./views/bench_view { BenchView }
@@ -13,7 +14,7 @@ import ./views/sums_view { SumsView }
 import ./words
 
 // No game is erased until the player has said yes.
-claim before saved.erase(_, _) { dialog.confirm returned true }
+claim before saved.start_over(_, _) { dialog.confirm returned true }
 
 // Nor is any given up.
 claim before saved.lift(_, _) { dialog.confirm returned true }
@@ -25,7 +26,7 @@ claim never uses Storage.set except [
   saved.ask_for_hint,
   saved.lift,
   saved.keep_bench,
-  saved.erase,
+  saved.start_over,
 ]
 
 view Page() {
@@ -50,7 +51,7 @@ view Page() {
           <div class="maker">
             <p class="eyebrow">"The dice maker"</p>
             <p class="speech" role="status">
-              {words.speech(play.reply, play.game, play.puzzle, play.is_hint_outdated)}
+              {words.speech(play.reply, play.game, play.puzzle, board.is_hint_outdated)}
             </p>
           </div>
           <ChartView/>

@@ -57,7 +57,7 @@ pub fn unfinished() -> List<CupId> {
   })
 }
 
-// Only `erase` takes a move away, and app.stet has a claim about when it's called.
+// Only `start_over` takes a move away, and app.stet has a claim about when it's called.
 pub fn ask(id: CupId, total: Int) { change(id, it => it.record(:ask(total))) }
 pub fn guess(id: CupId, trial: Bench) { change(id, it => it.guess(trial)) }
 
@@ -69,7 +69,7 @@ pub fn keep_bench(id: CupId, trial: Bench) { change(id, it => it.keep_bench(tria
 
 // These go by the newest save, which may have a later game than this tab has heard of.
 pub fn lift(id: CupId, asked_about: Progress) { change(id, it => it.lift(asked_about)) }
-pub fn erase(id: CupId, asked_about: Progress) { change(id, it => it.start_over(asked_about)) }
+pub fn start_over(id: CupId, asked_about: Progress) { change(id, it => it.start_over(asked_about)) }
 
 fn change(id: CupId, make_change: fn(edit Progress)) {
   code = id.code()

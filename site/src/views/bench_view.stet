@@ -1,6 +1,7 @@
 // The bench, where the player carves trial dice.
 import icons { Icon }
 import widgets/list_keys
+import ../board
 import ../carving
 import ../play
 import ../rules/advice
@@ -44,7 +45,7 @@ pub view BenchView() {
     <footer>
       <div>
         <p class="advice" aria-live="polite">
-          {words.advice(advice.of(carving.trial, play.game.clues, play.chart))}
+          {words.advice(advice.of(carving.trial, play.game.clues, board.chart))}
         </p>
         <p class="note">
           if carving.can_guess {
@@ -66,7 +67,7 @@ fn guess() {
   play.guess(carving.trial)
   if play.game.is_over() { Window.focus("ending-title") }
   if play.reply is :miss(miss) {
-    play.point_at(miss.total)
+    board.point_at(miss.total)
     Window.scroll_into_view("total-{miss.total}")
   }
 
@@ -92,7 +93,7 @@ view HintButton() {
 
   // A small screen can't show both the dice maker and the bench. A screen reader has heard her.
   <p class="echo" aria-hidden="true">
-    if play.fresh_hint is some(given) { {words.of_hint(given)} }
+    if board.fresh_hint is some(given) { {words.of_hint(given)} }
   </p>
 }
 

@@ -1,5 +1,6 @@
 // The chart. Each column is a button that asks about its total.
 import widgets/list_keys
+import ../board
 import ../play
 import ../rules/columns { Column }
 import ../words
@@ -8,20 +9,20 @@ import ../words
 const columns_on_a_phone = 11
 
 pub view ChartView() {
-  live ceiling = columns.ceiling(play.chart)
+  live ceiling = columns.ceiling(board.chart)
 
   var focused: Int? = none
 
   // The Tab key stops at just this column, and the arrows reach the rest. The mouse moves the
   // spotlight too, so that only counts while the focus is off the chart.
-  live current = play.chart.find_where(it => it.total == (@focused else play.spotlight)) else 0
+  live current = board.chart.find_where(it => it.total == (@focused else board.spotlight)) else 0
 
   fn step(event: KeyEvent) {
     if event.ctrl or event.meta or event.alt { return }
     move = list_keys.move_for(event.key, :row) else return
-    next = list_keys.item_after(move, @current, play.chart.size, :stop, _ => true) else return
+    next = list_keys.item_after(move, @current, board.chart.size, :stop, _ => true) else return
     event.prevent_default()
-    Window.focus("total-{play.chart[next].total}")
+    Window.focus("total-{board.chart[next].total}")
   }
 
   <div class="chart" role="group" aria-label="Ways to make each total" on.keydown={step(event)}>
@@ -34,7 +35,7 @@ pub view ChartView() {
       </span>
     </div>
     <div class="totals">
-      for i, column in play.chart {
+      for i, column in board.chart {
         <ColumnView
           column={column}
           ceiling={@ceiling}
@@ -45,7 +46,7 @@ pub view ChartView() {
       }
     </div>
   </div>
-  if play.chart.size > columns_on_a_phone {
+  if board.chart.size > columns_on_a_phone {
     <p class="note runs-on">"The chart runs to {play.game.clues.highest()} →"</p>
   }
 }
@@ -55,14 +56,14 @@ view ColumnView(column: Column, ceiling: Int, is_current: Bool, ...button) {
     type="button"
     id="total-{column.total}"
     class="plain column {column.fit().name}"
-    class.spotlit={play.spotlight == column.total}
+    class.spotlit={board.spotlight == column.total}
     class.missed={play.reply is :miss(miss) and miss.total == column.total}
     tabindex={if is_current { 0 } else { -1 }}
     aria-label={describe(column)}
     aria-description="The dice on top have {words.ways(column.yours)}"
-    on.click={play.ask(column.total)}
-    on.focus={play.point_at(column.total)}
-    on.pointerenter={play.point_at(column.total)}
+    on.click={board.ask(column.total)}
+    on.focus={board.point_at(column.total)}
+    on.pointerenter={board.point_at(column.total)}
     ...
   >
     <Bar column={column} ceiling={ceiling}/>

@@ -1,6 +1,7 @@
 // What takes the bench's place once the cup is lifted.
 import widgets/dialog
 import ../address
+import ../ending_cards
 import ../play
 import ../rules/dice
 import ../rules/family { Member, Role }
@@ -20,13 +21,13 @@ pub view Ending() {
   var shows_all = false
   var is_offering_replay = false
   live shown = if @shows_all {
-    play.relatives.size
+    ending_cards.all.size
   } else {
-    min(play.relatives.size, sets_shown_at_first)
+    min(ending_cards.all.size, sets_shown_at_first)
   }
 
-  live found_twin = play.relatives.any(member => member.role == :yours)
-  live twin_count = play.relatives.count(member => member.role == :twin)
+  live found_twin = ending_cards.all.any(member => member.role == :yours)
+  live twin_count = ending_cards.all.count(member => member.role == :twin)
 
   // A task stops with its view, so the question goes if another tab starts the cup over.
   task offer_replay {
@@ -78,15 +79,15 @@ pub view Ending() {
       for i in 0..@shown {
         <SetCard
           id="set-{i}"
-          member={play.relatives[i]}
-          aria-pressed={i == play.examined}
-          on.click={play.examine(i)}
+          member={ending_cards.all[i]}
+          aria-pressed={i == ending_cards.current}
+          on.click={ending_cards.pick(i)}
         />
       }
     </div>
-    if @shown < play.relatives.size {
+    if @shown < ending_cards.all.size {
       <button type="button" class="ghost" on.click={show_all()}>
-        "Show {play.relatives.size - @shown} more"
+        "Show {ending_cards.all.size - @shown} more"
       </button>
     }
   </section>

@@ -1,4 +1,5 @@
 // An addition table, with a cell for each combination of the faces that are laid on the chart.
+import ../board
 import ../carving
 import ../play
 import ../rules/bench { TrialDie }
@@ -8,7 +9,7 @@ import ../words
 pub view SumsView() {
   // The bench's blank faces keep their places, so that the table fills in as they're carved.
   live set = if play.game.is_over() {
-    play.overlaid.map(die => die.map(face => some(face)))
+    board.overlaid.map(die => die.map(face => some(face)))
   } else {
     carving.trial.dice
   }
@@ -16,7 +17,7 @@ pub view SumsView() {
   <section class="panel sums" aria-label="Table of sums">
     <h2>"Every combination"</h2>
     <p class="note sums-note">
-      if play.chart.first_where(column => column.total == play.spotlight) is some(column) {
+      if board.chart.first_where(column => column.total == board.spotlight) is some(column) {
         "These dice make {column.total} in {words.ways(column.yours)}."
       } else {
         "Each cell is one way to make a total."
@@ -63,9 +64,9 @@ view Cell(total: Int?) {
   if total is some(sum) {
     <td
       class="sum"
-      class.spotlit={play.spotlight == sum}
-      class.too-many={play.chart.any(column => column.total == sum and column.fit() == :over)}
-      on.pointerenter={play.point_at(sum)}
+      class.spotlit={board.spotlight == sum}
+      class.too-many={board.chart.any(column => column.total == sum and column.fit() == :over)}
+      on.pointerenter={board.point_at(sum)}
     >
       "{sum}"
     </td>

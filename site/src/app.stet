@@ -58,6 +58,7 @@ view Page() {
         </section>
       </div>
       <div class="workshop">
+        // The key folds the cards again if a tab wakes to find a later game's ending.
         if play.game.is_over() { <Ending key={play.game_key}/> } else { <BenchView/> }
         <SumsView/>
       </div>

@@ -1,11 +1,11 @@
 // The cup on the table, and what's known about it.
-import widgets/dialog
 import ../address
 import ../play
 import ../rules/dice { Dice }
 import ../rules/game { question_price }
 import ../words
 import ./faces { FaceArt }
+import ./questions { QuestionButton }
 
 pub view CupView() {
   <section class="cup-side" aria-label="The cup">
@@ -24,38 +24,8 @@ pub view CupView() {
       <li>"No face is above {play.game.clues.top}"</li>
     </ul>
     <Purse spent={play.game.coins_spent()} par={play.par_coins}/>
-    <LiftButton key={play.game_key}/>
+    <QuestionButton question={:lift} class="small lift"/>
   </section>
-}
-
-view LiftButton() {
-  var is_asking = false
-
-  task offer_to_lift {
-    run while @is_asking and not play.game.is_over()
-
-    asked_about = copy play.so_far
-    is_sure = await dialog.confirm(
-      "Lift the cup?",
-      detail: "You'll see the dice, but the game will end with no stars.",
-      accept: "Show me the dice",
-      is_destructive: true,
-    )
-    if is_sure { play.lift(asked_about) } else { @is_asking = false }
-  }
-
-  // The question and its button go when the game ends, whether here or in another tab.
-  task go_to_ending {
-    run while @is_asking and play.game.is_over()
-
-    @is_asking = false
-    Window.focus("ending-title")
-    Window.scroll_into_view("cup-title")
-  }
-
-  if not play.game.is_over() {
-    <button type="button" class="small lift" on.click={@is_asking = true}>"Lift the cup"</button>
-  }
 }
 
 // There's a slot for each coin up to par.

@@ -1,5 +1,4 @@
 // What takes the bench's place once the cup is lifted.
-import widgets/dialog
 import ../address
 import ../ending_cards
 import ../play
@@ -7,6 +6,7 @@ import ../rules/dice
 import ../rules/family { Member, Role }
 import ../words
 import ./faces { DieRow }
+import ./questions { QuestionButton }
 import ./stars { Stars }
 
 const sets_shown_at_first = 6
@@ -19,7 +19,6 @@ table label(role: Role) -> Str {
 
 pub view Ending() {
   var shows_all = false
-  var is_offering_replay = false
   live shown = if @shows_all {
     ending_cards.all.size
   } else {
@@ -28,21 +27,6 @@ pub view Ending() {
 
   live found_twin = ending_cards.all.any(member => member.role == :yours)
   live twin_count = ending_cards.all.count(member => member.role == :twin)
-
-  // A task stops with its view, so the question goes if another tab starts the cup over.
-  task offer_replay {
-    run while @is_offering_replay
-
-    asked_about = copy play.so_far
-    lost = if play.game.is_won() { "your stars for it" } else { "this game" }
-    is_sure = await dialog.confirm(
-      "Play this cup again?",
-      detail: "It will hide the same dice, and {lost} will be erased.",
-      accept: "Cover the dice",
-    )
-    if is_sure { play.start_over(asked_about) }
-    @is_offering_replay = false
-  }
 
   // The button goes, so the focus moves to the first card that takes its place.
   fn show_all() {
@@ -63,9 +47,7 @@ pub view Ending() {
       </h2>
       if play.game.is_won() { <Stars count={play.game.stars(play.par_coins)}/> }
       <div class="onward">
-        <button type="button" class="ghost" on.click={@is_offering_replay = true}>
-          "Play it again"
-        </button>
+        <QuestionButton question={:start_over} class="ghost"/>
         <button type="button" class="primary" on.click={address.open_next()}>"Next cup"</button>
       </div>
     </header>

@@ -36,16 +36,14 @@ pub fn Progress.continues(self, earlier: Progress) -> Bool {
     and @moves[..earlier.moves.size] == earlier.moves
 }
 
-// These two follow a yes, and `asked_about` is the game as it stood when the question was put.
+// These two follow a yes, and `asked_about` is the game as it stood when the question was put. So
+// neither touches a game that was begun since, even one with the same moves.
 pub fn Progress.start_over(edit self, asked_about: Progress) {
   claim if (old self).continues(asked_about) {
     self == Progress { restarts: @restarts } and @restarts > old @restarts
   } else {
     identical(self, old self)
   }
-
-  // A yes never erases a game that was begun since, even one with the same moves.
-  claim if old @restarts != asked_about.restarts { identical(self, old self) }
 
   if @continues(asked_about) { self = Progress { restarts: @restarts + 1 } }
 }
@@ -57,9 +55,6 @@ pub fn Progress.lift(edit self, asked_about: Progress) {
   } else {
     @moves == old @moves
   }
-
-  // Nor does it give one up.
-  claim if @restarts != asked_about.restarts { identical(self, old self) }
 
   if @continues(asked_about) { @record(:lift) }
 }

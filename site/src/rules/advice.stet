@@ -29,7 +29,7 @@ pub fn of(trial: Bench, clues: Clues, shown: [Column]) -> Advice {
   claim (result is :wrong_combinations(_, _)) == (yours != hidden)
   claim if result is :wrong_combinations(a, b) { a == yours and b == hidden }
 
-  (on_bench, in_cup) = (combinations(trial.dice.map(die => die.size)), combinations(clues.sides))
+  (on_bench, in_cup) = (combinations(trial.sides()), combinations(clues.sides))
   if on_bench != in_cup { return :wrong_combinations(on_bench, in_cup) }
 
   if shown.first_where(column => column.fit() == :over) is some(column) {

@@ -73,7 +73,7 @@ fn winners(hiding: Cup, sides: [Int]) -> List<Dice> {
   target = Chart.of(hiding.dice)
   twins.candidates_shaped(target, sides.sorted())
     .flat_map(set => orders(set))
-    .filter(set => shape(set) == sides and target.first_difference(Chart.of(set)) is none)
+    .filter(set => shape(set) == sides and target.is_made_by(set))
 }
 
 fn orders(set: [Die]) -> List<Dice> {

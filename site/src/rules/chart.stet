@@ -50,6 +50,13 @@ pub fn Chart.first_difference(self, other: Chart) -> Int? {
   none
 }
 
+// Whether these dice have this very chart.
+pub fn Chart.is_made_by(self, set: [Die]) -> Bool {
+  claim result == every total: Int { @at(total) == ways(set, total) }
+
+  @first_difference(Chart.of(set)) is none
+}
+
 pub fn Chart.fits_under(self, other: Chart) -> Bool {
   for total, count in @bars {
     if count > other.at(total) { return false }

@@ -38,7 +38,7 @@ pub spec fn can_win(trial: Bench, hiding: Cup) -> Bool {
 }
 
 pub fn would_win(trial: Bench, target: Chart) -> Bool {
-  trial.finished() is some(set) and target.first_difference(Chart.of(set)) is none
+  trial.finished() is some(set) and target.is_made_by(set)
 }
 
 // "Those dice will do" holds only for the bench that she saw. Her other hints tell what she did,

@@ -22,7 +22,7 @@ pub fn find(hiding: Cup) -> List<Dice> {
     set = in_order(proposed)
     proof dice.order_tells_sets_apart(set, own)
     if set == own or found.has(set) { continue }
-    if target.first_difference(Chart.of(set)) is none { found.push(set) }
+    if target.is_made_by(set) { found.push(set) }
   }
 
   found

@@ -2,12 +2,7 @@
 import ./play
 import ./rules/family
 
-// There are none until the game ends. A lifted game has no "Your twin".
-pub live all = if play.game.revealed() is some(hidden) {
-  family.of(play.puzzle.cup, play.game.winner else hidden)
-} else {
-  []
-}
+pub live all = if play.game.is_over() { family.of(play.puzzle.cup, play.game.winner) } else { [] }
 
 var picked: Int? = none
 pub live current = @picked else @all.find_where(it => it.role == :yours) else 0

@@ -1,25 +1,28 @@
 // The sets that the ending shows: the hidden dice, the player's if they differ, and other twins.
 import ./cup { Cup }
-import ./dice { Dice, Die, are_same, in_order, is_in_order, roll_alike }
+import ./dice { Dice, are_same, in_order, is_in_order, roll_alike }
 import ./twins
 
 pub type Role = hidden | yours | twin
 pub data Member { role: Role, dice: Dice }
 
-pub fn of(hiding: Cup, winner: [Die]) -> List<Member> {
+// There's no winner if the cup was lifted.
+pub fn of(hiding: Cup, winner: Dice?) -> List<Member> {
+  spec has_other_dice = winner is some(carved) and not are_same(carved, hiding.dice)
+
   // The first card is "Under the cup". If the winner carved other dice, the next is "Your twin".
   claim result.size > 0 and result[0].role == :hidden and are_same(result[0].dice, hiding.dice)
-  claim if not are_same(winner, hiding.dice) {
-    result.size > 1 and result[1].role == :yours and are_same(result[1].dice, winner)
+  claim if has_other_dice and winner is some(carved) {
+    result.size > 1 and result[1].role == :yours and are_same(result[1].dice, carved)
   }
 
   claim every i, member in result {
-    member.role == :twin or i == 0 or (i == 1 and not are_same(winner, hiding.dice))
+    member.role == :twin or i == 0 or (i == 1 and has_other_dice)
   }
 
   // Every card has the hidden chart, and no two have the same dice, in whatever order.
   claim every member in result { member.role != :twin or roll_alike(member.dice, hiding.dice) }
-  claim if roll_alike(winner, hiding.dice) {
+  claim if winner is none or (winner is some(carved) and roll_alike(carved, hiding.dice)) {
     every member in result { roll_alike(member.dice, hiding.dice) }
   }
 
@@ -32,10 +35,13 @@ pub fn of(hiding: Cup, winner: [Die]) -> List<Member> {
     any member in result { member.dice == twin }
   }
 
-  (hidden, yours) = (in_order(hiding.dice), in_order(winner))
-  proof dice.order_tells_sets_apart(yours, hidden)
+  (hidden, yours) = (in_order(hiding.dice), winner.map(set => in_order(set)))
   var members: List<Member> = [Member { role: :hidden, dice: hidden }]
-  if yours != hidden { members.push(Member { role: :yours, dice: yours }) }
+  if yours is some(set) {
+    proof dice.order_tells_sets_apart(set, hidden)
+    if set != hidden { members.push(Member { role: :yours, dice: set }) }
+  }
+
   found = twins.find(hiding)
   for at, twin in found {
     // No card is a twin that's still to come, so none is added twice.

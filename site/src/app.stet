@@ -2,6 +2,7 @@ import icons { Icon }
 import widgets/dialog
 import ./address
 import ./board
+import ./carving
 import ./play
 import ./saved
 import ./views/bench_view { BenchView }
@@ -51,7 +52,7 @@ view Page() {
           <div class="maker">
             <p class="eyebrow">"The dice maker"</p>
             <p class="speech" role="status">
-              {words.speech(play.reply, play.game, play.puzzle, board.is_hint_outdated)}
+              {words.speech(board.said, play.puzzle, carving.trial)}
             </p>
           </div>
           <ChartView/>

@@ -3,7 +3,7 @@ import ./carving
 import ./ending_cards
 import ./play
 import ./rules/columns
-import ./rules/hint
+import ./rules/remark
 
 // The dice whose chart lies on top of the hidden one.
 pub live overlaid = ending_cards.current_dice else carving.trial.carved()
@@ -25,19 +25,12 @@ pub fn ask(total: Int) {
   play.ask(total)
 }
 
-live answered = if play.reply is :hint(asked) {
-  some((asked, hint.of(play.puzzle.cup, asked)))
-} else {
-  none
-}
+// This doesn't depend on the bench, so carving never has her search for a hint again.
+pub live said = remark.of(play.puzzle.cup, play.reply, ending_cards.found_twin)
 
 // The hint that she has just given, for as long as the bench is as she left it.
-pub live fresh_hint = if @answered is some((asked, given))
-    and given.applied_to(asked) == carving.trial {
+pub live fresh_hint = if @said is :hint(seen, given) and given.applied_to(seen) == carving.trial {
   some(given)
 } else {
   none
 }
-
-pub live is_hint_outdated =
-  @answered is some((asked, given)) and given.is_outdated(asked, carving.trial)

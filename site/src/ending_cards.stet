@@ -3,6 +3,7 @@ import ./play
 import ./rules/family
 
 pub live all = if play.game.is_over() { family.of(play.puzzle.cup, play.game.winner) } else { [] }
+pub live found_twin = @all.any(it => it.role == :yours)
 
 var picked: Int? = none
 pub live current = @picked else @all.find_where(it => it.role == :yours) else 0

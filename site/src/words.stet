@@ -1,11 +1,10 @@
 // The sentences that the page builds from the game.
 import ./rules/advice { Advice }
+import ./rules/bench { Bench }
 import ./rules/cup { Clues }
-import ./rules/dice { in_order }
-import ./rules/game { Game }
 import ./rules/hint { Hint }
 import ./rules/picture { Picture }
-import ./rules/progress { Reply }
+import ./rules/remark { Remark }
 import ./rules/shelf { Puzzle }
 
 pub fn ways(count: Int) -> Text { count.with_noun("way", "ways") }
@@ -26,18 +25,17 @@ expect shape(Clues { sides: [6, 6], top: 8 }) == "Two dice, with 6 faces each"
 expect shape(Clues { sides: [4, 4, 4], top: 8 }) == "Three dice, with 4 faces each"
 expect shape(Clues { sides: [4, 4, 6], top: 8 }) == "Three dice, with 4, 4 and 6 faces"
 
-pub fn speech(reply: Reply, played: Game, puzzle: Puzzle, is_hint_outdated: Bool) -> Text {
-  match reply {
+pub fn speech(said: Remark, puzzle: Puzzle, trial: Bench) -> Text {
+  match said {
     :greeting => puzzle.greeting
     :count(total, 0) => "There's no way at all for my dice to make {total}."
     :count(total, count) => "My dice make {total} in exactly {ways(count)}."
     :miss(miss) => "No. Our charts first disagree at {miss.total}, where my dice have {ways(miss.hidden)} and your guess had {miss.yours}."
-    :hint(_) if is_hint_outdated => "You've changed your dice since I looked."
-    :hint(trial) => of_hint(hint.of(puzzle.cup, trial))
-    :win
-      if played.winner.map(set => in_order(set)) == played.revealed().map(set => in_order(set)) =>
-        "Every bar matches, and so does every face. Well carved."
-    :win => "Those aren't my dice, and yet every bar matches! No total could ever tell them apart, so you win."
+    :hint(seen, given) if given.is_outdated(seen, trial) =>
+      "You've changed your dice since I looked."
+    :hint(_, given) => of_hint(given)
+    :very_dice => "Every bar matches, and so does every face. Well carved."
+    :twin => "Those aren't my dice, and yet every bar matches! No total could ever tell them apart, so you win."
     :lifted => "Here they are. Better luck with the next cup."
   }
 }

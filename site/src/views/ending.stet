@@ -25,7 +25,6 @@ pub view Ending() {
     min(ending_cards.all.size, sets_shown_at_first)
   }
 
-  live found_twin = ending_cards.all.any(member => member.role == :yours)
   live twin_count = ending_cards.all.count(member => member.role == :twin)
 
   // The button goes, so the focus moves to the first card that takes its place.
@@ -39,7 +38,7 @@ pub view Ending() {
       <h2 id="ending-title" tabindex="-1">
         if play.game.is_lifted {
           "You lifted the cup"
-        } else if @found_twin {
+        } else if ending_cards.found_twin {
           "You carved a twin!"
         } else {
           "You found the very dice!"
@@ -56,7 +55,7 @@ pub view Ending() {
         "Taking a hint cost you a star: a game with a hint earns two at most."
       </p>
     }
-    <p class="twin-count">{words.twins(@twin_count, @found_twin, play.game.clues)}</p>
+    <p class="twin-count">{words.twins(@twin_count, ending_cards.found_twin, play.game.clues)}</p>
     <div class="sets">
       for i in 0..@shown {
         <SetCard

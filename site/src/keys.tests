@@ -130,7 +130,7 @@ test "digits, left and right reach the faces from any of the bench's buttons" {
   expect tab.is_focused(face)
 }
 
-type Screen = winning_bench | lift_question | folded_ending | replay_question | shelf | help
+type Screen = winning_bench | lift_question | folded_ending | start_over_question | shelf | help
 
 fn open_screen(screen: Screen, browser: Str) -> BrowserTab {
   if screen == :winning_bench {
@@ -148,7 +148,7 @@ fn open_screen(screen: Screen, browser: Str) -> BrowserTab {
 
   tab = open_ending(9, [[1, 2, 5, 6], [1, 3, 3, 5, 5, 7]], browser: browser)
   match screen {
-    :replay_question => tab.click("Play it again")
+    :start_over_question => tab.click("Play it again")
     :shelf => tab.click("All cups")
     :help => tab.click("How to play")
     else => tab.focus("How to play")
